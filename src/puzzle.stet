@@ -1,0 +1,85 @@
+// What a puzzle is, and what it means for an arrangement to fit its clues. The spec functions here
+// are the definitions that every claim about solving is written in.
+
+pub const max_houses = 5
+pub const thing_count = 4 * max_houses
+
+// A puzzle has as many people, pets and jobs as it has houses.
+pub type HouseCount = Int where 4 <= it <= max_houses
+
+// A position in the row of houses, from the left, or in one of the designer's lists.
+pub type Place = Int where 0 <= it < max_houses
+
+pub type Kind = person | house | pet | job
+
+// A person, house, pet or job. Each kind has five numbers, even in a puzzle of four.
+pub type Thing = Int where 0 <= it < thing_count
+
+pub fn Kind.thing(self, index: Place) -> Thing { Int(self) * max_houses + index }
+pub fn kind_of(thing: Thing) -> Kind { Kind.all[thing / max_houses] }
+pub fn index_of(thing: Thing) -> Place { thing % max_houses }
+
+// Which house each thing is in.
+pub data Arrangement { places: [Place; thing_count] }
+
+pub type Relation = same_house | next_to | left_of | right_of | just_left_of | just_right_of
+
+// Says that the subject has the relation to the object or the alternative, or if it's denied, to
+// neither. A clue with no "or" has its object as its alternative.
+pub data Clue {
+  subject: Thing,
+  relation: Relation,
+  object: Thing,
+  alternative: Thing,
+  is_denied: Bool,
+}
+
+pub fn Clue.new(subject: Thing, relation: Relation, object: Thing) -> Clue {
+  Clue { subject, relation, object, alternative: object, is_denied: false }
+}
+
+pub fn Clue.opposite(self) -> Clue { Clue { ..self, is_denied: not @is_denied } }
+
+// The houses stand in their listed order, and no two things of one kind share a house. In a puzzle
+// of four, the unused fifth things all stay in the unused fifth house.
+pub spec fn is_proper(house_count: Int, arrangement: Arrangement) -> Bool {
+  (every thing in 0..thing_count {
+    if thing / max_houses == Int(Kind.house) or thing % max_houses >= house_count {
+      arrangement.places[thing] == thing % max_houses
+    } else {
+      arrangement.places[thing] < house_count
+    }
+  })
+    and every a in 0..thing_count {
+      every b in 0..thing_count {
+        if a != b and a / max_houses == b / max_houses {
+          arrangement.places[a] != arrangement.places[b]
+        }
+      }
+    }
+}
+
+pub spec fn are_related(subject: Int, relation: Relation, object: Int) -> Bool {
+  match relation {
+    :same_house => subject == object
+    :next_to => subject == object - 1 or subject == object + 1
+    :left_of => subject < object
+    :right_of => subject > object
+    :just_left_of => subject == object - 1
+    :just_right_of => subject == object + 1
+  }
+}
+
+pub spec fn is_true(clue: Clue, arrangement: Arrangement) -> Bool {
+  subject = arrangement.places[clue.subject]
+  is_either = are_related(subject, clue.relation, arrangement.places[clue.object])
+    or are_related(subject, clue.relation, arrangement.places[clue.alternative])
+  is_either != clue.is_denied
+}
+
+// Clues are listed by line, with none for each line that has no clue.
+pub spec fn is_answer(house_count: Int, clues: [Clue?], arrangement: Arrangement) -> Bool {
+  is_proper(house_count, arrangement) and every line in 0..clues.size {
+    if clues[line] is some(clue) { is_true(clue, arrangement) }
+  }
+}

@@ -1,0 +1,37 @@
+import ./model { Idea }
+import ./puzzle { Kind }
+
+test "it finds an answer just when trying them all does" (
+  ideas: List<Idea?>,
+  seed: u16,
+  allows_lies: Bool,
+) {
+  clues = model.clues_from(ideas, seed, allows_lies)
+  answers = model.answers(clues)
+  if find(4, clues) is some(found) { expect answers.has(found) } else { expect answers.is_empty() }
+}
+
+test "the model has every arrangement of four" { expect model.answers([]).size == 24 * 24 * 24 }
+
+test "a row of five has room for five in order, and a row of four hasn't" {
+  row = [
+    Kind.person.thing(0),
+    Kind.pet.thing(0),
+    Kind.job.thing(0),
+    Kind.pet.thing(1),
+    Kind.job.thing(1),
+  ]
+  var chain = List<Clue?>()
+  for at in 1..row.size { chain.push(Clue(row[at - 1], :left_of, row[at])) }
+  expect find(5, chain) is not none and find(4, chain) is none
+}
+
+test "three jobs can't all be neighbors, which no one clue shows" {
+  jobs = List.filled_by(3, at => Kind.job.thing(at % max_houses))
+  clues: List<Clue?> = [
+    Clue(jobs[0], :next_to, jobs[1]),
+    Clue(jobs[1], :next_to, jobs[2]),
+    Clue(jobs[2], :next_to, jobs[0]),
+  ]
+  expect find(5, clues[..2]) is not none and find(5, clues) is none
+}
