@@ -1,0 +1,155 @@
+// The questions that a designer asks about her clues. Each comes down to asking the solver whether
+// some list of clues has an answer.
+import ./puzzle { Arrangement, Clue, HouseCount, Kind, is_answer, is_true, thing_count }
+import ./solver
+
+pub type Answers = no_answer | one(Arrangement) | several(Arrangement, Arrangement)
+
+pub spec fn has_answer(house_count: Int, clues: [Clue?]) -> Bool {
+  any arrangement: Arrangement { is_answer(house_count, clues, arrangement) }
+}
+
+pub spec fn is_only_answer(house_count: Int, clues: [Clue?], answer: Arrangement) -> Bool {
+  is_answer(house_count, clues, answer) and every other: Arrangement {
+    if is_answer(house_count, clues, other) { other == answer }
+  }
+}
+
+pub spec fn is_implied(house_count: Int, clues: [Clue?], fact: Clue) -> Bool {
+  every arrangement: Arrangement {
+    if is_answer(house_count, clues, arrangement) { is_true(fact, arrangement) }
+  }
+}
+
+// Removing the line leaves the same answers.
+pub spec fn adds_nothing(house_count: Int, clues: [Clue?], line: Int) -> Bool {
+  0 <= line < clues.size and every arrangement: Arrangement {
+    is_answer(house_count, clues.with_item_at(line, none), arrangement)
+      == is_answer(house_count, clues, arrangement)
+  }
+}
+
+// `some_clues` is `clues` with some lines blanked out.
+pub spec fn is_part_of(some_clues: [Clue?], clues: [Clue?]) -> Bool {
+  some_clues.size == clues.size
+    and every line in 0..clues.size { some_clues[line] is none or some_clues[line] == clues[line] }
+}
+
+pub fn answers(house_count: HouseCount, clues: [Clue?]) -> Answers {
+  claim match result {
+    :no_answer => not has_answer(house_count, clues)
+    :one(answer) => is_only_answer(house_count, clues, answer)
+    :several(first, second) => first != second
+      and is_answer(house_count, clues, first)
+      and is_answer(house_count, clues, second)
+  }
+
+  first = solver.find(house_count, clues) else return :no_answer
+
+  // Any other answer has some thing in another house.
+  for thing in 0..thing_count {
+    invariant every other: Arrangement {
+      if is_answer(house_count, clues, other) {
+        every done in 0..thing { other.places[done] == first.places[done] }
+      }
+    }
+
+    stays = Clue(thing, :same_house, Kind.house.thing(first.places[thing]))
+    if counterexample(house_count, clues, stays) is some(second) { return :several(first, second) }
+  }
+
+  :one(first)
+}
+
+// Returns an answer in which the fact is false.
+fn counterexample(house_count: HouseCount, clues: [Clue?], fact: Clue) -> Arrangement? {
+  claim if result is some(found) {
+    is_answer(house_count, clues, found) and not is_true(fact, found)
+  }
+
+  claim if result is none { is_implied(house_count, clues, fact) }
+
+  solver.find(house_count, supposing_not(clues, fact))
+}
+
+fn supposing_not(clues: [Clue?], fact: Clue) -> List<Clue?> {
+  claim result == clues + [some(fact.opposite())]
+
+  var all = copy clues
+  all.push(fact.opposite())
+  all
+}
+
+pub fn follows(house_count: HouseCount, clues: [Clue?], fact: Clue) -> Bool {
+  claim result == is_implied(house_count, clues, fact)
+
+  counterexample(house_count, clues, fact) is none
+}
+
+pub fn without_line(clues: [Clue?], line: Size) -> List<Clue?> {
+  require line < clues.size
+  claim result == clues.with_item_at(line, none)
+
+  var others = copy clues
+  others[line] = none
+  others
+}
+
+pub fn is_redundant(house_count: HouseCount, clues: [Clue?], line: Size) -> Bool {
+  require line < clues.size
+  claim result == (clues[line] is not none and adds_nothing(house_count, clues, line))
+
+  clues[line] is some(clue) and follows(house_count, without_line(clues, line), clue)
+}
+
+// Blanks out every clue that a conflict doesn't need. Of several conflicts, this keeps the one that
+// ends first.
+pub fn conflict(house_count: HouseCount, clues: [Clue?]) -> List<Clue?> {
+  proved require not has_answer(house_count, clues)
+  claim is_part_of(result, clues) and not has_answer(house_count, result)
+  claim every line in 0..result.size {
+    if result[line] is not none { has_answer(house_count, result.with_item_at(line, none)) }
+  }
+
+  var kept = copy clues
+  for line in reverse 0..clues.size {
+    invariant is_part_of(kept, clues) and not has_answer(house_count, kept)
+    invariant every done in line..kept.size {
+      if kept[done] is not none { has_answer(house_count, kept.with_item_at(done, none)) }
+    }
+
+    if kept[line] is none { continue }
+    fewer = without_line(kept, line)
+    if solver.find(house_count, fewer) is none { kept = fewer }
+  }
+
+  kept
+}
+
+// Blanks out every clue that isn't needed to show the fact, keeping earlier ones where there's a
+// choice. Returns none if the fact doesn't follow.
+pub fn reasons(house_count: HouseCount, clues: [Clue?], fact: Clue) -> List<Clue?>? {
+  claim (result is not none) == is_implied(house_count, clues, fact)
+  claim if result is some(kept) {
+    is_part_of(kept, clues) and is_implied(house_count, kept, fact)
+  }
+
+  if not follows(house_count, clues, fact) { return none }
+  kept = conflict(house_count, supposing_not(clues, fact))
+  copy kept[..clues.size]
+}
+
+// The lines that have a clue.
+pub fn lines_of(clues: [Clue?]) -> List<Size> {
+  claim every line in result { line < clues.size and clues[line] is not none }
+  claim every line in 0..clues.size {
+    if clues[line] is not none { result.has(line) }
+  }
+
+  var lines = List<Size>()
+  for line, clue in clues {
+    if clue is not none { lines.push(line) }
+  }
+
+  lines
+}
