@@ -16,6 +16,13 @@ pub type Kind = person | house | pet | job
 pub type Thing = Int where 0 <= it < thing_count
 
 pub fn Kind.thing(self, index: Place) -> Thing { Int(self) * max_houses + index }
+
+pub fn Kind.things(self, house_count: HouseCount) -> List<Thing> {
+  var things = List<Thing>()
+  for index in 0..house_count { things.push(@thing(index)) }
+  things
+}
+
 pub fn kind_of(thing: Thing) -> Kind { Kind.all[thing / max_houses] }
 pub fn index_of(thing: Thing) -> Place { thing % max_houses }
 

@@ -1,0 +1,59 @@
+// The names of a puzzle's people, houses, pets and jobs.
+import unicode
+import ./puzzle { HouseCount, Kind, Thing }
+
+pub table heading(kind: Kind) -> Str {
+  :person => "People"
+  :house  => "Houses"
+  :pet    => "Pets"
+  :job    => "Jobs"
+}
+
+pub table ListProblem | message: Str {
+  wrong_count         | "A list needs four or five names, with commas between them."
+  blank_name          | "One of these names is blank."
+  repeated_name       | "Two of these names are the same."
+}
+
+// `lists` is in the order of the kinds.
+pub type Cast { pub readonly house_count: HouseCount, lists: List<List<Text>> }
+
+// Returns none unless there's a list for each kind, and all are as long.
+pub fn Cast.of(take lists: List<List<Text>>) -> Cast? {
+  if lists.size != Kind.all.size { return none }
+  house_count = try HouseCount.of(lists[0].size)
+  if lists.any(names => names.size != house_count) { return none }
+  Cast { house_count, lists }
+}
+
+pub fn Cast.name(self, thing: Thing) -> Str {
+  @lists[Int(puzzle.kind_of(thing))][puzzle.index_of(thing)]
+}
+
+// Words are compared by their keys, which ignore case, spacing, periods and the style of
+// apostrophe.
+pub fn key(words: Str) -> Text {
+  plain = unicode.name_key(words).replace("’", "'").replace(".", "")
+  unicode.words(plain).join(" ")
+}
+
+// Reads what follows a heading, such as "cat, dog, fish, and guinea pig."
+pub fn parse_list(text: Str) -> List<Text> {
+  var names = List<Text>()
+  for part in unicode.trim(text).trim_suffix(".").split(',') {
+    names.push(unicode.words(unicode.trim(part).trim_prefix("and ")).join(" "))
+  }
+
+  if HouseCount.of(names.size) is none { fail ListProblem.wrong_count }
+  keys = names.map(name => key(name))
+  if keys.has("") { fail ListProblem.blank_name }
+  if Set.of(keys).size < keys.size { fail ListProblem.repeated_name }
+  names
+}
+
+expect key("  Dr.  O’Hara ") == "dr o'hara"
+expect parse_list(" cat,dog , fish, and guinea  pig.") == ["cat", "dog", "fish", "guinea pig"]
+expect parse_list("a, b, c") fails ListProblem.wrong_count
+expect parse_list("a, b, c, d, e, f") fails ListProblem.wrong_count
+expect parse_list("a, b, c, d,") fails ListProblem.blank_name
+expect parse_list("Zoë, b, c, ZOË") fails ListProblem.repeated_name
