@@ -1,0 +1,101 @@
+// Reads a puzzle's whole text, and says what each line is.
+import unicode
+import ./cast { Cast, ListProblem }
+import ./grammar { Grammar, SentenceProblem }
+import ./puzzle { Clue, Kind }
+
+pub type Problem =
+  | list(ListProblem)
+  | sentence(SentenceProblem)
+  | repeated_heading
+  | uneven_list
+  | needs_lists
+
+pub fn Problem.message(self) -> Str {
+  match self {
+    :list(problem) => problem.message
+    :sentence(problem) => problem.message
+    :repeated_heading => "An earlier line has this heading."
+    :uneven_list => "This list needs as many names as there are people."
+    :needs_lists => "This can't be read until all four lists are right."
+  }
+}
+
+// A comment counts as blank.
+pub type Line = blank | title | list | clue(Clue) | unrecognized(Problem)
+
+// There's no cast until all four lists are right.
+pub data Draft { cast: Cast?, lines: List<Line> }
+
+type Heading = title | list(Kind)
+
+pub fn parse(text: Str) -> Draft {
+  sources = text.split('\n').list()
+  var lines = List<Line>(), seen = List<Heading>(), lists = Map<Kind, (Size, List<Text>)>()
+  for at, source in sources {
+    (heading, rest) = split_heading(source) else {
+      lines.push(if is_blank(source) { :blank } else { :unrecognized(:needs_lists) })
+      continue
+    }
+
+    if seen.has(heading) {
+      lines.push(:unrecognized(:repeated_heading))
+      continue
+    }
+
+    seen.push(heading)
+    lines.push(match heading {
+      :title => :title
+      :list(kind) => {
+        lists[kind] = (at, cast.parse_list(rest))
+        Line.list
+      } catch problem {
+        Line.unrecognized(:list(problem))
+      }
+    })
+  }
+
+  if lists.get(:person) is some((_, people)) {
+    for _, (at, names) in lists {
+      if names.size != people.size { lines[at] = :unrecognized(:uneven_list) }
+    }
+  }
+
+  names = Cast.of(Kind.all.filter_map(kind => lists.get(kind).map(list => list.1)))
+  if names is some(complete) { read_clues(Grammar(complete), sources, edit lines) }
+  Draft { cast: names, lines }
+}
+
+fn read_clues(reader: Grammar, sources: [Str], edit lines: [Line]) {
+  for at, edit line in lines {
+    if line is :unrecognized(:needs_lists) {
+      line = Line.clue(reader.parse(sources[at])) catch problem {
+        Line.unrecognized(:sentence(problem))
+      }
+    }
+  }
+}
+
+fn is_blank(source: Str) -> Bool {
+  trimmed = unicode.trim(source)
+  trimmed.is_empty() or trimmed.starts_with("#")
+}
+
+fn split_heading(source: Str) -> (Heading, Str)? {
+  (before, after) = source.cut(':')
+  rest = try after
+  word = cast.key(before)
+  if word == "title" { return (:title, rest) }
+  kind = try Kind.all.first_where(kind => cast.key(cast.heading(kind)) == word)
+  (:list(kind), rest)
+}
+
+// Lists the clues by line, as the solver takes them.
+pub fn Draft.clues(self) -> List<Clue?> {
+  claim result.size == @lines.size
+  claim every at, line in @lines {
+    if line is :clue(clue) { result[at] == clue } else { result[at] is none }
+  }
+
+  @lines.map(line => if line is :clue(clue) { some(clue) } else { none })
+}

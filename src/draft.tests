@@ -1,0 +1,49 @@
+import ./samples
+
+const ann_owns_cat = Line.clue(Clue(0, :same_house, 10))
+
+test "each line is a title, a list, a clue, blank or unrecognized" {
+  draft = parse("Title: Elm Row\n{samples.lists}\n  # Pets: later\nAnn owns the cat.\nHello: there")
+  expect draft.cast?.house_count == 4
+  expect draft.lines == [
+    :title,
+    :list,
+    :list,
+    :list,
+    :list,
+    :blank,
+    :blank,
+    ann_owns_cat,
+    :unrecognized(:sentence(:no_verb)),
+  ]
+}
+
+test "the lists can come in any order, even after the clues" {
+  draft = parse("Ann owns the cat\n{samples.lists.lines().reversed().join("\n").upper_ascii()}")
+  expect draft.lines == [ann_owns_cat, :list, :list, :list, :list]
+}
+
+test "a list that's missing or wrong leaves the clues unread" {
+  (pets, line) = each(
+    ("", Line.blank),
+    ("Pets: cat, dog", Line.unrecognized(:list(:wrong_count))),
+    ("Pets: cat, dog, fish, parrot, owl", Line.unrecognized(:uneven_list)),
+  )
+  draft = parse(samples.finished.replace("Pets: cat, dog, fish, parrot", pets))
+  expect draft.cast is none and draft.lines[2] == line
+  expect draft.lines[4] == :unrecognized(:needs_lists)
+}
+
+test "a second list of one kind is marked" {
+  expect parse("{samples.lists}Pets: a, b, c, d").lines[4] == :unrecognized(:repeated_heading)
+}
+
+test "no line of any text is passed over, unless it's empty or a comment" (rest: List<Text>) {
+  text = "{samples.lists}{rest.join("\n")}"
+  lines = parse(text).lines
+  expect lines.size == text.count("\n") + 1
+  for at, source in text.split('\n').list() {
+    first = unicode.words(source).first() else "#"
+    expect (lines[at] is :blank) == first.starts_with("#")
+  }
+}

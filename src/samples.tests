@@ -1,0 +1,24 @@
+// Puzzles that several modules' tests use.
+
+// These take lines 1 to 4, so the first clue after them is on line 5.
+pub const lists = """
+  People: Ann, Bob, Cara, Dev
+  Houses: red, green, blue, white
+  Pets: cat, dog, fish, parrot
+  Jobs: baker, doctor, pilot, teacher
+
+  """
+
+// Every one of these is needed. The answer, from left to right, is:
+//   Cara red fish pilot, Ann green cat teacher, Dev blue parrot baker, Bob white dog doctor
+pub const clues = """
+  Ann owns the cat.
+  The baker lives in the blue house.
+  Cara lives directly left of Ann.
+  The dog owner lives right of the baker.
+  The pilot owns the fish.
+  Bob is the doctor.
+
+  """
+
+pub const finished = "{lists}{clues}"
