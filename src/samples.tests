@@ -18,6 +18,7 @@ pub const clues = """
   The dog owner lives right of the baker.
   The pilot owns the fish.
   Bob is the doctor.
+  Ann is not the baker.
 
   """
 
