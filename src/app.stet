@@ -1,16 +1,31 @@
 // The state of the workshop, and what each editing key does to it. This module knows nothing about
 // the screen or about files.
 import extra/tui { Editor, Event }
+import ./draft
+import ./insight { Insight }
+import ./review { Review }
 
 const lines_per_page = 10
 
-pub type App { pub readonly editor: Editor }
+pub type App {
+  pub readonly editor: Editor,
+  pub readonly review: Review,
+  pub readonly insight: Insight,
+}
+  // The verdict and the marks are never those of an earlier text.
+  claim @review.draft == draft.parse(@editor.text())
 
 // The caret starts at the end, where the next clue goes.
-pub fn App.new(text: Str) -> App { App { editor: Editor.with_text(text, []) } }
+pub fn App.new(text: Str) -> App {
+  editor = Editor.with_text(text, [])
+  review = Review(draft.parse(editor.text()))
+  App { insight: insight.at_line(review, caret_line_of(editor)), editor, review }
+}
 
 // Lines are counted from 0 everywhere but in what the designer reads.
-pub fn App.caret_line(self) -> Size { @editor.before_cursor.count("\n") }
+pub fn App.caret_line(self) -> Size { caret_line_of(@editor) }
+
+fn caret_line_of(editor: Editor) -> Size { editor.before_cursor.count("\n") }
 
 // How many bytes of its line come before the caret.
 pub fn App.caret_offset(self) -> Size {
@@ -19,7 +34,19 @@ pub fn App.caret_offset(self) -> Size {
 }
 
 // Returns false if the event isn't one that edits or moves.
-pub fn App.handle(edit self, event: Event) -> Bool { apply(edit @editor, event) }
+pub fn App.handle(edit self, event: Event) -> Bool {
+  line_before = @caret_line()
+  is_handled = apply(edit @editor, event)
+
+  // Most keys leave a half-written sentence half-written, and then there's nothing new to solve.
+  read = draft.parse(@editor.text())
+  is_changed = read != @review.draft
+  if is_changed { @review = Review(read) }
+
+  line = caret_line_of(@editor)
+  if is_changed or line != line_before { @insight = insight.at_line(@review, line) }
+  is_handled
+}
 
 // Adds the keys that a whole document needs to those of the library's line editor.
 fn apply(edit editor: Editor, event: Event) -> Bool {

@@ -1,6 +1,15 @@
-// Draws the puzzle's text, with a number beside each line.
+// Draws the puzzle's text, with a number and a mark beside each line.
 import extra/tui { Frame, Run, Style }
 import ./app { App }
+import ./review { Mark }
+
+// Each mark has a sign too, so that it shows without color.
+table look(mark: Mark) -> (Str, Style) {
+  :unmarked     => (" ", Style {})
+  :unrecognized => ("?", Style { color: :yellow, underline: true })
+  :redundant    => ("~", Style { dim: true })
+  :conflicting  => ("!", Style { color: :red, bold: true })
+}
 
 // One row of the screen. A long line takes several.
 type Row { line: Size, is_first: Bool, runs: List<Run> }
@@ -10,7 +19,7 @@ pub fn draw(edit frame: Frame, app: App) {
   lines = text.split('\n').list()
   caret_line = app.caret_line()
   number_width = max("{lines.size}".size, 2)
-  margin = number_width + 1
+  margin = number_width + 3
 
   // The last column is left for the caret.
   columns = max(frame.columns - margin - 1, 1)
@@ -18,7 +27,7 @@ pub fn draw(edit frame: Frame, app: App) {
   // No line that's further than this from the caret can be in view.
   var rows = List<Row>(), caret = (0, 0)
   for line in max(caret_line - frame.rows, 0)..min(caret_line + frame.rows + 1, lines.size) {
-    wrapped = wrap(lines[line], Style {}, columns)
+    wrapped = wrap(lines[line], style_of(app, line), columns)
     if line == caret_line {
       (column, row) = position_in(wrapped, app.caret_offset())
       caret = (min(column, columns), rows.size + row)
@@ -33,12 +42,22 @@ pub fn draw(edit frame: Frame, app: App) {
     if row.is_first {
       style = Style { bold: row.line == caret_line, dim: row.line != caret_line }
       frame.put(0, at, "{row.line + 1}".pad_start(number_width), style)
+      (sign, sign_style) = look(app.review.marks[row.line])
+      frame.put(number_width + 1, at, sign, Style { ..sign_style, underline: false })
     }
 
     frame.put_row(margin, at, row.runs)
   }
 
   frame.cursor = (margin + caret.0, caret.1 - top)
+}
+
+fn style_of(app: App, line: Size) -> Style {
+  match app.review.draft.lines[line] {
+    :blank => Style { italic: true }
+    :title | :list => Style { color: :cyan }
+    :clue(_) | :unrecognized(_) => look(app.review.marks[line]).1
+  }
 }
 
 // Even an empty line has a row.

@@ -1,5 +1,6 @@
 // A Session runs the view with no terminal.
 import extra/tui { Frame }
+import ./samples
 
 const up = "\x1b[A"
 const page_up = "\x1b[5~"
@@ -24,8 +25,8 @@ fn screen_after(text: Str, keys: Str, size: (Int, Int) = (80, 24)) -> Text {
 
 test "what's typed appears on numbered lines" {
   frame = frame_after("", "one\rtwo{up}!")
-  expect frame.text().contains(" 1 one!") and frame.text().contains(" 2 two")
-  expect frame.cursor == (7, 0)
+  expect frame.text().contains(" 1 ? one!") and frame.text().contains(" 2 ? two")
+  expect frame.cursor == (9, 1)
 }
 
 test "an edit can be undone and redone" {
@@ -34,8 +35,8 @@ test "an edit can be undone and redone" {
 }
 
 test "a long line wraps, and the caret follows it" {
-  frame = frame_after("", "{"word ".repeat(3)}猫猫", (20, 10))
-  expect frame.text().contains("\n   猫猫") and frame.cursor == (7, 1)
+  frame = frame_after("", "{"word ".repeat(3)}猫猫", (22, 10))
+  expect frame.text().contains("\n     猫猫") and frame.cursor == (9, 2)
 }
 
 test "a long text scrolls to keep the caret in view" {
@@ -47,4 +48,39 @@ test "a long text scrolls to keep the caret in view" {
 
 test "any text can be drawn at any size" (text: Text, columns: u8, rows: u8) {
   expect frame_after(text, up, (columns, rows)).rows == rows
+}
+
+// Returns the style that some text on the screen is drawn in.
+fn style_of(frame: Frame, text: Str) -> Style? {
+  frame.runs().flat_map(row => row).first_where(run => run.text.contains(text))?.style
+}
+
+test "the verdict follows each change" {
+  expect screen_after("", "").contains("Not started")
+  expect screen_after(samples.lists, "").contains("Too weak")
+  expect screen_after(samples.lists, samples.clues.replace("\n", "\r")).contains("Finished")
+  expect screen_after(samples.finished, "Bob").contains("Not finished: can't read line 12")
+  expect screen_after(samples.finished, "Bob{undo}").contains("Finished")
+}
+
+test "an unrecognized sentence is marked, and the note says why" {
+  screen = screen_after(samples.lists, "Ann likes cats")
+  expect screen.contains(" 5 ? Ann likes cats") and screen.contains("fits none of the clue")
+  expect screen.contains("Too weak: more than one answer fits; can't read line 5")
+}
+
+test "a redundant clue is dimmed, and the note says what it follows from" {
+  frame = frame_after(samples.finished, "Ann is not the pilot")
+  expect frame.text().contains("12 ~ Ann is not the pilot")
+  expect frame.text().contains("follows from lines 5")
+  expect style_of(frame, "Ann is not the pilot")?.dim == true
+  expect style_of(frame, "Bob is the doctor")?.dim == false
+  expect screen_after(samples.lists, "Ann is not Bob").contains("true of every")
+}
+
+test "conflicting clues are marked, and the note names the others" {
+  screen = screen_after(samples.finished, "Ann is the pilot")
+  expect screen.contains("Conflict: nothing fits lines 5, 9 and 12")
+  expect screen.contains(" 5 ! Ann owns the cat") and screen.contains("can't be true along with")
+  expect screen_after(samples.lists, "Ann is Bob").contains("isn't true of any")
 }
