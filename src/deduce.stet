@@ -86,6 +86,32 @@ pub fn follows(house_count: HouseCount, clues: [Clue?], fact: Clue) -> Bool {
   counterexample(house_count, clues, fact) is none
 }
 
+// Returns each pairing that's true in every answer, and the opposite of each that's true in none.
+pub fn known_facts(house_count: HouseCount, clues: [Clue?]) -> List<Clue>? {
+  claim (result is not none) == has_answer(house_count, clues)
+  claim if result is some(facts) {
+    every fact in facts { is_implied(house_count, clues, fact) }
+  }
+
+  claim if result is some(facts) {
+    every pairing in puzzle.pairings(house_count) {
+      (if is_implied(house_count, clues, pairing) { facts.has(pairing) })
+        and (if is_implied(house_count, clues, pairing.opposite()) {
+          facts.has(pairing.opposite())
+        })
+    }
+  }
+
+  example = try solver.find(house_count, clues)
+  var facts = List<Clue>()
+  for pairing in puzzle.pairings(house_count) {
+    fact = if solver.holds(pairing, example) { pairing } else { pairing.opposite() }
+    if follows(house_count, clues, fact) { facts.push(fact) }
+  }
+
+  facts
+}
+
 pub fn without_line(clues: [Clue?], line: Size) -> List<Clue?> {
   require line < clues.size
   claim result == clues.with_item_at(line, none)

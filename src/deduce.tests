@@ -48,3 +48,20 @@ test "a fact's reasons are the earliest clues that show it" {
   expect reasons(4, clues, lives_in(3, 3)).map(lines_of) == [0, 1, 2]
   expect reasons(5, clues, lives_in(3, 3)) is none
 }
+
+test "a fact is known just when every answer agrees on it" (ideas: List<Idea?>, seed: u16) {
+  clues = model.clues_from(ideas, seed, false)
+  all = model.answers(clues)
+  facts = known_facts(4, clues) else panic("true clues have an answer")
+  for pairing in puzzle.pairings(4) {
+    expect facts.has(pairing) == all.all(answer => model.is_so(pairing, answer))
+    expect facts.has(pairing.opposite()) == not all.any(answer => model.is_so(pairing, answer))
+  }
+}
+
+test "each two things of different kinds are paired once" {
+  pairs =
+    puzzle.pairings(5).map(clue => (min(clue.subject, clue.object), max(clue.subject, clue.object)))
+  expect pairs.size == 150 and Set.of(pairs).size == 150
+  expect pairs.all(((a, b)) => a / 5 != b / 5)
+}

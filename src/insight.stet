@@ -1,20 +1,43 @@
-// What there is to say about the caret's line.
+// What's known by the caret's line, and what that line adds.
 import ./deduce
+import ./puzzle { Clue }
 import ./review { Review }
 
 pub data Insight {
+  // The pairings that the clues so far confirm, and the opposites of those that they rule out. This
+  // is none if the lists aren't right, or if those clues conflict.
+  known: List<Clue>? = none,
+  // The known facts that the lines above didn't give.
+  gained: List<Clue> = [],
   // For a redundant clue, the lines that it follows from.
   reasons: List<Size> = [],
 }
 
+pub fn Insight.knows(self, fact: Clue) -> Bool { @known is some(facts) and facts.has(fact) }
+
 pub fn at_line(reviewed: Review, line: Size) -> Insight {
-  names = reviewed.draft.cast else return Insight {}
-  clues = reviewed.draft.clues()
-  if reviewed.marks[line] is :redundant and clues[line] is some(clue) {
-    kept = deduce.reasons(names.house_count, deduce.without_line(clues, line), clue)
-      else panic("a redundant clue follows from the others")
-    return Insight { reasons: deduce.lines_of(kept) }
+  require line < reviewed.marks.size
+  claim if reviewed.draft.cast is some(names) {
+    result.known == deduce.known_facts(names.house_count, reviewed.draft.clues()[..line + 1])
+  } else {
+    result.known is none
   }
 
-  Insight {}
+  names = reviewed.draft.cast else return Insight {}
+  clues = reviewed.draft.clues()
+  known = deduce.known_facts(names.house_count, clues[..line + 1])
+  clue = clues[line] else return Insight { known }
+
+  var found = Insight { known }
+  if known is some(facts) {
+    found.gained = facts.filter(fact => not deduce.follows(names.house_count, clues[..line], fact))
+  }
+
+  if reviewed.marks[line] is :redundant {
+    kept = deduce.reasons(names.house_count, deduce.without_line(clues, line), clue)
+      else panic("a redundant clue follows from the others")
+    found.reasons = deduce.lines_of(kept)
+  }
+
+  found
 }

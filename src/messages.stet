@@ -26,6 +26,7 @@ pub fn note(state: App) -> Text {
     :redundant => "Adds nothing: it follows from {numbered("line", state.insight.reasons)}."
     :conflicting =>
       conflict_note(state.review.lines_marked(:conflicting).filter(other => other != line))
+    :unmarked if state.review.draft.lines[line] is :clue(_) => gains_note(state)
     :unmarked | :unrecognized => ""
   }
 }
@@ -33,4 +34,17 @@ pub fn note(state: App) -> Text {
 fn conflict_note(others: [Size]) -> Text {
   if others.is_empty() { return "This isn't true of any arrangement." }
   "This can't be true along with {numbered("line", others)}."
+}
+
+// Matches say the most, so what's ruled out is only named when there are none.
+fn gains_note(state: App) -> Text {
+  names = state.review.draft.cast else return ""
+  if state.insight.known is none { return "The clues above already conflict." }
+  gained = state.insight.gained
+  if gained.is_empty() { return "Settles no square yet." }
+
+  matches = gained.filter(fact => not fact.is_denied)
+  named = if matches.is_empty() { gained } else { matches }
+  sentences = named.map(fact => wording.fact(names, fact)).join(" ")
+  "Settles {gained.size.with_noun("square", "squares")}. {sentences}"
 }

@@ -47,6 +47,32 @@ pub fn Clue.new(subject: Thing, relation: Relation, object: Thing) -> Clue {
 
 pub fn Clue.opposite(self) -> Clue { Clue { ..self, is_denied: not @is_denied } }
 
+pub const subject_kinds: List<Kind> = [:person, :job, :pet]
+
+// Each two kinds are paired once, with the more natural subject of a sentence first.
+pub fn Kind.partners(self) -> List<Kind> {
+  match self {
+    :person => [:house, :pet, :job]
+    :job => [:house, :pet]
+    :pet => [:house]
+    :house => []
+  }
+}
+
+// Every way to say that two things of different kinds go together.
+pub fn pairings(house_count: HouseCount) -> List<Clue> {
+  var all = List<Clue>()
+  for kind in subject_kinds {
+    for subject in kind.things(house_count) {
+      for object in kind.partners().flat_map(partner => partner.things(house_count)) {
+        all.push(Clue(subject, :same_house, object))
+      }
+    }
+  }
+
+  all
+}
+
 // The houses stand in their listed order, and no two things of one kind share a house. In a puzzle
 // of four, the unused fifth things all stay in the unused fifth house.
 pub spec fn is_proper(house_count: Int, arrangement: Arrangement) -> Bool {

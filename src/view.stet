@@ -2,11 +2,15 @@
 import extra/term_ui as ui
 import extra/tui { Style }
 import ./app { App }
+import ./grid_pane
 import ./messages
+import ./puzzle
 import ./review { Verdict }
 import ./text_pane
 
 const note_rows = 3
+const min_findings_columns = 38
+const max_findings_columns = 60
 
 table color_of(verdict: Verdict) -> tui.Color {
   :needs_lists or :unconfirmed => :yellow
@@ -21,7 +25,12 @@ pub fn show(edit app: App) {
   ui.on_event(event => app.handle(event))
 
   verdict_bar(app)
-  text_and_note(app)
+  ui.with_size((columns, _) => ui.row(height: :fill, gap: 2, () => {
+    text_and_note(app)
+    width = (columns * 2 / 5).clamp(min_findings_columns, max_findings_columns)
+    ui.column(width: :fixed(width), height: :fill, () => findings(app))
+  }))
+
   ui.key_help()
 }
 
@@ -40,4 +49,13 @@ fn text_and_note(app: App) {
     ui.separator()
     ui.column(height: :fixed(note_rows), () => ui.text(messages.note(app)))
   })
+}
+
+fn findings(app: App) {
+  names = app.review.draft.cast else return
+  line = app.caret_line() + 1
+  facts = app.insight.known else return ui.text("Nothing fits the clues up to line {line}.")
+  squares = puzzle.pairings(names.house_count).size
+  ui.label("Known by line {line}: {facts.size} of {squares} squares", style: Style { bold: true })
+  ui.canvas((edit frame) => grid_pane.draw(edit frame, names, app.insight))
 }

@@ -35,7 +35,7 @@ test "an edit can be undone and redone" {
 }
 
 test "a long line wraps, and the caret follows it" {
-  frame = frame_after("", "{"word ".repeat(3)}猫猫", (22, 10))
+  frame = frame_after("", "{"word ".repeat(3)}猫猫", (62, 10))
   expect frame.text().contains("\n     猫猫") and frame.cursor == (9, 2)
 }
 
@@ -83,4 +83,29 @@ test "conflicting clues are marked, and the note names the others" {
   expect screen.contains("Conflict: nothing fits lines 5, 9 and 12")
   expect screen.contains(" 5 ! Ann owns the cat") and screen.contains("can't be true along with")
   expect screen_after(samples.lists, "Ann is Bob").contains("isn't true of any")
+}
+
+test "the grid shows what's known by the caret's line" {
+  at_end = screen_after(samples.finished, "")
+  expect at_end.contains("Known by line 12: 96 of 96")
+  expect at_end.contains("Ann     │× ● × ×│● × × ×│× × × ●")
+  expect at_end.contains("pilot   │● × × ×│× × ● ×")
+
+  at_first_clue = screen_after(samples.finished, up.repeat(7))
+  expect at_first_clue.contains("Known by line 5: 7 of 96")
+  expect at_first_clue.contains("Ann     │· · · ·│● × × ×│· · · ·")
+  expect at_first_clue.contains("Settles 7 squares. Ann owns the cat.")
+  expect screen_after(samples.finished, to_top).contains("Known by line 1: 0 of 96")
+}
+
+test "only the squares that the caret's line settles are highlighted" {
+  frame = frame_after(samples.lists, "Ann owns the cat\rBob is not the pilot")
+  expect ui.highlighted_text(frame).count("×") == 1 and not ui.highlighted_text(frame).contains("●")
+  expect frame.text().contains("Settles 1 square. Bob is not the")
+}
+
+test "what's known above a conflict is still shown" {
+  expect screen_after(samples.finished, "Ann is the pilot")
+    .contains("Nothing fits the clues up to line 12")
+  expect screen_after(samples.finished, "Ann is the pilot{up}").contains("96 of 96")
 }

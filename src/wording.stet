@@ -1,4 +1,36 @@
 // Puts findings into English.
+import ./cast { Cast }
+import ./puzzle { Clue, Thing }
+
+// Words a pairing or its opposite as a clue that could be typed in.
+pub fn fact(names: Cast, clue: Clue) -> Text {
+  require clue.relation is :same_house and clue.object == clue.alternative
+
+  (affirmed, denied) = match puzzle.kind_of(clue.object) {
+    :house => ("lives in", "does not live in")
+    :pet => ("owns", "does not own")
+    :person | :job => ("is", "is not")
+  }
+
+  subject = match puzzle.kind_of(clue.subject) {
+    :person => "{names.name(clue.subject)}"
+    :job => "The {names.name(clue.subject)}"
+    :pet => "The {names.name(clue.subject)} owner"
+    :house => "The person in {object(names, clue.subject)}"
+  }
+
+  "{subject} {if clue.is_denied { denied } else { affirmed }} {object(names, clue.object)}."
+}
+
+fn object(names: Cast, thing: Thing) -> Text {
+  name = names.name(thing)
+  match puzzle.kind_of(thing) {
+    :person => name
+    :house if name.to_int() is not none => "house {name}"
+    :house if not name.lower_ascii().ends_with("house") => "the {name} house"
+    :house | :pet | :job => "the {name}"
+  }
+}
 
 // Takes positions that count from 0, and returns "line 3" or "lines 3, 5 and 8".
 pub fn numbered(noun: Str, positions: [Size]) -> Text {
@@ -9,6 +41,3 @@ pub fn listed(items: [Text]) -> Text {
   if items.size < 2 { return items.join("") }
   "{items[..items.size - 1].join(", ")} and {items[items.size - 1]}"
 }
-
-expect numbered("line", [2]) == "line 3"
-expect numbered("clue", [2, 4, 7]) == "clues 3, 5 and 8"

@@ -1,0 +1,74 @@
+// Draws what's known as a solver's grid, with a square for each pair of things.
+import unicode
+import extra/tui { Frame, Style }
+import ./cast { Cast }
+import ./insight { Insight }
+import ./puzzle { Clue, HouseCount, Kind, Thing }
+
+// Names run down the top of the columns, cut to at least this many letters.
+const min_heading_rows = 3
+
+const faint = Style { dim: true }
+
+// A band is the rows for one kind, with a rule above them.
+pub fn rows_needed(house_count: HouseCount, bands: Size) -> Int {
+  min_heading_rows + bands * (house_count + 1)
+}
+
+// Draws as many bands as fit. The first, for the people, is always drawn.
+pub fn draw(edit frame: Frame, names: Cast, found: Insight) {
+  count = names.house_count
+  bands = ((frame.rows - min_heading_rows) / (count + 1)).clamp(1, puzzle.subject_kinds.size)
+  spare_rows = max(frame.rows - rows_needed(count, bands), 0)
+  columns = things_of(Kind.person.partners(), count)
+  heading_rows = min(min_heading_rows + spare_rows, longest(names, columns))
+
+  block_width = 2 * count
+  room = max(frame.columns - Kind.person.partners().size * block_width, 0)
+  label_width = min(longest(names, things_of(puzzle.subject_kinds, count)) + 1, room)
+  for at, thing in columns {
+    draw_heading(edit frame, label_width + 1 + 2 * at, heading_rows, names.name(thing))
+  }
+
+  for band, kind in puzzle.subject_kinds[..bands] {
+    top = heading_rows + band * (count + 1)
+    blocks = "┼{"─".repeat(block_width - 1)}".repeat(kind.partners().size)
+    frame.put(0, top, "{"─".repeat(label_width)}{blocks}", faint)
+    for at, subject in kind.things(count) {
+      row = top + 1 + at
+      frame.put(0, row, tui.truncate(names.name(subject), label_width), Style {})
+      for position, object in things_of(kind.partners(), count) {
+        column = label_width + 2 * position
+        if position % count == 0 { frame.put(column, row, "│", faint) }
+        (sign, style) = square(found, Clue(subject, :same_house, object))
+        frame.put(column + 1, row, sign, style)
+      }
+    }
+  }
+}
+
+fn things_of(kinds: [Kind], house_count: HouseCount) -> List<Thing> {
+  kinds.flat_map(kind => kind.things(house_count))
+}
+
+fn longest(names: Cast, things: [Thing]) -> Size {
+  things.map(thing => tui.display_width(names.name(thing))).max() else 0
+}
+
+fn draw_heading(edit frame: Frame, column: Int, rows: Int, name: Str) {
+  letters = unicode.graphemes(unicode.first_graphemes(name, rows)).list()
+  for at, letter in letters {
+    frame.put(column, rows - letters.size + at, letter, Style {})
+  }
+}
+
+// The squares that the caret's line settles stand out.
+fn square(found: Insight, pairing: Clue) -> (Str, Style) {
+  is_new = found.gained.has(pairing) or found.gained.has(pairing.opposite())
+  if found.knows(pairing) {
+    return ("●", Style { color: :green, bold: true, reverse: is_new })
+  }
+
+  if found.knows(pairing.opposite()) { return ("×", Style { color: :red, reverse: is_new }) }
+  ("·", faint)
+}
