@@ -11,6 +11,8 @@ pub type App {
   pub readonly editor: Editor,
   pub readonly review: Review,
   pub readonly insight: Insight,
+  // A small screen has room for the answers or for the whole grid, and not for both.
+  pub hides_answers: Bool = false,
 }
   // The verdict and the marks are never those of an earlier text.
   claim @review.draft == draft.parse(@editor.text())

@@ -30,6 +30,11 @@ pub fn Cast.name(self, thing: Thing) -> Str {
   @lists[Int(puzzle.kind_of(thing))][puzzle.index_of(thing)]
 }
 
+// How many columns the longest name of this kind takes.
+pub fn Cast.widest(self, kind: Kind) -> Int {
+  @lists[Int(kind)].map(name => unicode.display_width(name)).max() else panic("no list is empty")
+}
+
 // Words are compared by their keys, which ignore case, spacing, periods and the style of
 // apostrophe.
 pub fn key(words: Str) -> Text {

@@ -21,11 +21,11 @@ pub fn draw(edit frame: Frame, names: Cast, found: Insight) {
   bands = ((frame.rows - min_heading_rows) / (count + 1)).clamp(1, puzzle.subject_kinds.size)
   spare_rows = max(frame.rows - rows_needed(count, bands), 0)
   columns = things_of(Kind.person.partners(), count)
-  heading_rows = min(min_heading_rows + spare_rows, longest(names, columns))
+  heading_rows = min(min_heading_rows + spare_rows, widest(names, Kind.person.partners()))
 
   block_width = 2 * count
   room = max(frame.columns - Kind.person.partners().size * block_width, 0)
-  label_width = min(longest(names, things_of(puzzle.subject_kinds, count)) + 1, room)
+  label_width = min(widest(names, puzzle.subject_kinds) + 1, room)
   for at, thing in columns {
     draw_heading(edit frame, label_width + 1 + 2 * at, heading_rows, names.name(thing))
   }
@@ -51,9 +51,7 @@ fn things_of(kinds: [Kind], house_count: HouseCount) -> List<Thing> {
   kinds.flat_map(kind => kind.things(house_count))
 }
 
-fn longest(names: Cast, things: [Thing]) -> Size {
-  things.map(thing => tui.display_width(names.name(thing))).max() else 0
-}
+fn widest(names: Cast, kinds: [Kind]) -> Int { kinds.map(kind => names.widest(kind)).max() else 0 }
 
 fn draw_heading(edit frame: Frame, column: Int, rows: Int, name: Str) {
   letters = unicode.graphemes(unicode.first_graphemes(name, rows)).list()

@@ -29,6 +29,17 @@ pub fn index_of(thing: Thing) -> Place { thing % max_houses }
 // Which house each thing is in.
 pub data Arrangement { places: [Place; thing_count] }
 
+// Returns the thing of this kind that's in the same house.
+pub fn Arrangement.housemate(self, thing: Thing, kind: Kind) -> Thing {
+  claim kind_of(result) == kind and @places[result] == @places[thing]
+
+  for index in 0..max_houses {
+    if @places[kind.thing(index)] == @places[thing] { return kind.thing(index) }
+  }
+
+  panic("each house has one thing of each kind")
+}
+
 pub type Relation = same_house | next_to | left_of | right_of | just_left_of | just_right_of
 
 // Says that the subject has the relation to the object or the alternative, or if it's denied, to

@@ -1,10 +1,12 @@
 // What the screen shows, and what each key does.
 import extra/term_ui as ui
 import extra/tui { Style }
+import ./answer_pane
 import ./app { App }
+import ./cast { Cast }
 import ./grid_pane
 import ./messages
-import ./puzzle
+import ./puzzle { Arrangement }
 import ./review { Verdict }
 import ./text_pane
 
@@ -21,13 +23,17 @@ table color_of(verdict: Verdict) -> tui.Color {
 
 // This runs again after every key or timer, so the state is only changed inside a handler.
 pub fn show(edit app: App) {
+  if ui.is_pressed(:tab, help: if app.hides_answers { "answers" } else { "whole grid" }) {
+    app.hides_answers = not app.hides_answers
+  }
+
   if ui.is_pressed(:char('q'), mods: :ctrl, help: "quit") { ui.quit() }
   ui.on_event(event => app.handle(event))
 
   verdict_bar(app)
   ui.with_size((columns, _) => ui.row(height: :fill, gap: 2, () => {
     text_and_note(app)
-    width = (columns * 2 / 5).clamp(min_findings_columns, max_findings_columns)
+    width = min((columns * 2 / 5).clamp(min_findings_columns, max_findings_columns), columns / 2)
     ui.column(width: :fixed(width), height: :fill, () => findings(app))
   }))
 
@@ -53,9 +59,30 @@ fn text_and_note(app: App) {
 
 fn findings(app: App) {
   names = app.review.draft.cast else return
+  ui.column(height: :fill, () => known(app, names))
+  if app.hides_answers { return }
+  match app.review.verdict {
+    :too_weak(first, second) => {
+      answer_table("One answer", names, first, second)
+      answer_table("Another answer", names, second, first)
+    }
+    :finished(answer) => answer_table("The answer", names, answer, answer)
+    :needs_lists | :conflicting(_) | :unconfirmed => {}
+  }
+}
+
+fn known(app: App, names: Cast) {
   line = app.caret_line() + 1
   facts = app.insight.known else return ui.text("Nothing fits the clues up to line {line}.")
   squares = puzzle.pairings(names.house_count).size
   ui.label("Known by line {line}: {facts.size} of {squares} squares", style: Style { bold: true })
   ui.canvas((edit frame) => grid_pane.draw(edit frame, names, app.insight))
+}
+
+fn answer_table(title: Str, names: Cast, answer: Arrangement, other: Arrangement) {
+  rows = answer_pane.rows_needed(names.house_count)
+  ui.canvas(
+    height: :fixed(rows),
+    (edit frame) => answer_pane.draw(edit frame, title, names, answer, other),
+  )
 }

@@ -35,7 +35,7 @@ test "an edit can be undone and redone" {
 }
 
 test "a long line wraps, and the caret follows it" {
-  frame = frame_after("", "{"word ".repeat(3)}猫猫", (62, 10))
+  frame = frame_after("", "{"word ".repeat(3)}猫猫", (48, 10))
   expect frame.text().contains("\n     猫猫") and frame.cursor == (9, 2)
 }
 
@@ -108,4 +108,39 @@ test "what's known above a conflict is still shown" {
   expect screen_after(samples.finished, "Ann is the pilot")
     .contains("Nothing fits the clues up to line 12")
   expect screen_after(samples.finished, "Ann is the pilot{up}").contains("96 of 96")
+}
+
+test "a weak puzzle shows two answers, with their differences starred" {
+  screen = screen_after(samples.finished.replace("Ann is not the baker.", ""), "")
+  (_, some(answers)) = screen.cut_text("One answer") else panic("there's no answer")
+  expect answers.contains("Another answer")
+  expect answers.contains("Ann  *green  cat    *teacher")
+    and answers.contains("Ann  *blue   cat    *baker")
+}
+
+test "a finished puzzle shows its answer" {
+  screen = screen_after(samples.finished, "")
+  expect screen.contains("The answer") and screen.contains("Dev   blue   parrot  baker")
+  expect not screen.contains("*") and not screen.contains("Another answer")
+}
+
+const five = """
+  People: Ann, Bob, Cara, Dev, Evangelina Montgomery
+  Houses: red, green, blue, white, yellow
+  Pets: cat, dog, fish, parrot, guinea pig
+  Jobs: baker, doctor, pilot, teacher, vet
+  """
+
+test "a puzzle of five fits a standard screen, and Tab shows its whole grid" {
+  both = screen_after(five, "")
+  expect both.contains("Evangel…│· · · · ·│· · · · ·│· · · · ·") and both.count("Evangel") == 4
+  expect both.contains("Another answer")
+
+  grid = screen_after(five, "\t")
+  expect grid.count("·") == 150 and not grid.contains("Another answer")
+}
+
+test "a puzzle can be drawn at any size" (columns: u8, rows: u8, is_finished: Bool) {
+  expect frame_after(if is_finished { samples.finished } else { five }, up, (columns, rows)).rows
+    == rows
 }

@@ -1,0 +1,41 @@
+// Draws an answer as a table, with a row for each person.
+import extra/tui { Frame, Style }
+import ./cast { Cast }
+import ./puzzle { Arrangement, HouseCount, Kind }
+
+const gap = 2
+
+// A star shows a difference without color.
+const differs = Style { color: :yellow, bold: true }
+
+// An answer has a title, and then its table.
+pub fn rows_needed(house_count: HouseCount) -> Size { house_count + 1 }
+
+// Marks each cell that isn't the same in `other`.
+pub fn draw(edit frame: Frame, title: Str, names: Cast, answer: Arrangement, other: Arrangement) {
+  frame.put(0, 0, title, Style { bold: true })
+  widths = column_widths(names, frame.columns)
+  for row, person in Kind.person.things(names.house_count) {
+    var column = 0
+    for at, kind in Kind.all {
+      thing = answer.housemate(person, kind)
+      is_different = thing != other.housemate(person, kind)
+      style = if is_different { differs } else { Style {} }
+      if is_different { frame.put(column - 1, row + 1, "*", style) }
+      frame.put(column, row + 1, tui.truncate(names.name(thing), widths[at]), style)
+      column += widths[at] + gap
+    }
+  }
+}
+
+// Takes room from the widest columns until they all fit.
+fn column_widths(names: Cast, room: Size) -> List<Size> {
+  var widths = Kind.all.map(kind => Size(min(names.widest(kind), room)))
+  while widths.sum() + gap * (widths.size - 1) > room
+      and widths.find_max_by(width => width) is some(widest)
+      and widths[widest] > 0 {
+    widths[widest] -= 1
+  }
+
+  widths
+}
