@@ -13,6 +13,10 @@ pub type App {
   pub readonly insight: Insight,
   // A small screen has room for the answers or for the whole grid, and not for both.
   pub hides_answers: Bool = false,
+  // How the last command went. This takes the note's place until the next edit or move.
+  pub notice: Text = "",
+  // Why the text isn't being saved.
+  pub warning: Text = "",
 }
   // The verdict and the marks are never those of an earlier text.
   claim @review.draft == draft.parse(@editor.text())
@@ -39,6 +43,7 @@ pub fn App.caret_offset(self) -> Size {
 pub fn App.handle(edit self, event: Event) -> Bool {
   line_before = @caret_line()
   is_handled = apply(edit @editor, event)
+  if is_handled { @notice.clear() }
 
   // Most keys leave a half-written sentence half-written, and then there's nothing new to solve.
   read = draft.parse(@editor.text())

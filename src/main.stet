@@ -1,4 +1,4 @@
-// clue-workshop
+// clue-workshop FILE
 //
 // An editor for who-owns-what puzzles, which solves the clues as they're written.
 import cli
@@ -7,20 +7,63 @@ import screen_io { ScreenIo }
 import terminal
 import extra/term_ui as ui
 import ./app { App }
+import ./storage { ChangedElsewhere, Saved }
 import ./view
 
-// Edits a logic puzzle.
-data Options is cli.Cli {}
+// Edits the logic puzzle in FILE, and saves it as it changes. A new FILE starts with sample lists.
+data Options { file: cli.File }
+
+Options is cli.Cli { file as "FILE" }
+
+const save_interval = 1s
 
 // How long the program has to finish after a signal such as SIGTERM.
 const time_to_stop = 5s
 
+type State {
+  app: App,
+  saved: Saved,
+  // Whether the screen is saying that something else changed the file.
+  is_contested: Bool = false,
+}
+
+// Editing goes on after a save fails, and the save is tried again.
+fn save(path: Path, edit state: State, overwrites: Bool) {
+  text = state.app.editor.text()
+  state.app.warning.clear()
+  state.is_contested = false
+  (if overwrites {
+    state.saved.overwrite(path, text)
+  } else {
+    state.saved.keep_up(path, text)
+  }) catch e {
+    match e {
+      ChangedElsewhere(_) => {
+        state.app.warning = "Not saved: something else changed the file. Ctrl-S overwrites it."
+        state.is_contested = true
+      }
+      io.Error(problem) => state.app.warning = "Not saved: {problem}"
+    }
+  }
+}
+
+fn file_keys(path: Path, edit state: State) {
+  if ui.every("save", save_interval) { save(path, edit state, overwrites: false) }
+
+  // Someone who presses Ctrl-S out of habit hasn't agreed to overwrite anything.
+  if ui.is_pressed(:char('s'), mods: :ctrl) {
+    save(path, edit state, overwrites: state.is_contested)
+    if state.app.warning.is_empty() { state.app.notice = "Saved." }
+  }
+}
+
 // Takes over the terminal, runs the view until it ends, and then puts the terminal back.
-fn run_on_screen(edit app: App) -> ui.Ending {
+fn run_on_screen(path: Path, edit state: State) -> ui.Ending {
   (ending, received) = terminal.full_screen(time_to_stop, screen => with ScreenIo = screen.io() {
     options = ui.Options { uses_mouse: false }
-    ui.run(edit app, options, (edit draft, edit provider) => with ui.View = edit provider {
-      view.show(edit draft)
+    ui.run(edit state, options, (edit draft, edit provider) => with ui.View = edit provider {
+      file_keys(path, edit draft)
+      view.show(edit draft.app)
     })
   })
 
@@ -29,16 +72,34 @@ fn run_on_screen(edit app: App) -> ui.Ending {
   ending
 }
 
-fn main() -> u8 {
-  _ = cli.read<Options>("clue-workshop") catch e { return cli.report(e) }
-  var app = App.new("")
-  ending = run_on_screen(edit app) catch e {
-    return io.report(1, "clue-workshop: can't use the terminal: {e}")
+// Returns false if the text had to go somewhere other than its file.
+fn save_at_end(path: Path, edit state: State) -> Bool {
+  text = state.app.editor.text()
+  state.saved.keep_up(path, text) catch _ {
+    spare = storage.rescue(path, text) catch e {
+      Console.print(text)
+      Log.line("clue-workshop: can't save the puzzle, so it's printed above: {e}")
+      return false
+    }
+
+    Log.line("clue-workshop: can't save the puzzle in its file, so it's in {spare}")
+    return false
   }
 
-  // Save the user's work however it ended, but act on what they chose only after a quit.
-  match ending {
+  true
+}
+
+fn main() -> u8 {
+  options = cli.read<Options>("clue-workshop") catch e { return cli.report(e) }
+  path = options.file.path()
+  saved = storage.load(path) catch e { return io.report(1, "clue-workshop: {e}") }
+  var state = State { app: App(saved.text), saved }
+  code: u8 = match run_on_screen(path, edit state) {
     :quit => 0
     :interrupted => 130  // as a shell reports Ctrl-C
+  } catch e {
+    io.report(1, "clue-workshop: can't use the terminal: {e}")
   }
+
+  if save_at_end(path, edit state) { code } else { 1 }
 }

@@ -1,38 +1,140 @@
-// These tests run the real main on a fake terminal. Time is simulated, so waiting takes no time.
-import sockets { FakeSignals }
-import system { FakeEnv, FakeLog, FakeStdin, FakeStdout }
-import unix { FakeTerminal }
+// These tests run the real main on a simulated machine, where waiting takes no time.
+import tasks
+import extra/tui
+import server/scenarios {
+  HostProcess, becomes_true, main_host, read_file, read_file_bytes, run_command, start_command,
+  write_file,
+}
+import ./samples
 
-with Env = FakeEnv.new(),
-  Log = FakeLog.new(),
-  Signals = FakeSignals.new(),
-  Stdin = FakeStdin { input: [], stays_open: true },
-  Stdout, Console = FakeStdout.new(),
-  Terminal = FakeTerminal.new()
+const quit = "\x11"
+const save_now = "\x13"
+const leave_full_screen = "\x1b[?1049l"
 
-test "Ctrl-Q quits, and the terminal is put back" {
-  // If the key were lost, the program would rightly keep running.
-  run_as_written()
-  Stdin.after(1s, "Ann")
-  Stdin.after(2s, "\x11")
-  expect main() == 0 and Terminal.mode is :normal
-  expect Stdout.out.contains("Ann")
+fn with_puzzle(text: Str, story: fn()) {
+  scenarios.run(main, autostart: false, files: [("elm.txt", text)], story)
 }
 
-test "Ctrl-C isn't a success" {
-  run_as_written()
-  Stdin.after(1s, "\x03")
-  expect main() == 130
+fn screen(process: HostProcess) -> Text {
+  var pane = tui.Pane.new(80, 24, 0)
+  _ = pane.push(process.terminal_output().bytes)
+  pane.frame(0).text()
 }
 
-test "the terminal is put back after SIGTERM" {
-  run_as_written()  // If the signal were lost, the program would rightly keep running.
-  Signals.after(1s, :term)
-  _ = main()
-  expect Terminal.mode is :normal and Signals.exit_signal == :term
+// Types the keys, and waits for the screen to show the text.
+fn press(process: HostProcess, keys: Str, expected: Str) {
+  process.type_text(keys)
+  expect becomes_true(3s, () => screen(process).contains(expected))
 }
 
-test "it says so if there's no terminal" {
-  Terminal.attached = false
-  expect main() == 1 and Log.lines.any(line => line.contains("can't use the terminal"))
+fn open_puzzle() -> HostProcess {
+  process = start_command("elm.txt", has_terminal: true)
+  press(process, "", "Known by line")
+  process
+}
+
+test "however it's stopped, it saves and puts the terminal back" with scenarios {
+  with_puzzle(samples.lists, () => {
+    process = open_puzzle()
+    press(process, "Ann owns the cat", "Settles")
+    (keys, code) = each((quit, 0), ("\x03", 130), ("", 143))
+    if keys.is_empty() { process.signal(:term) } else { process.type_text(keys) }
+    expect process.wait_for_exit(10s) == code
+    expect process.terminal_output().contains(leave_full_screen)
+    expect read_file("elm.txt") == "{samples.lists}Ann owns the cat"
+  })
+}
+
+test "it says so if there's no terminal" with scenarios {
+  with_puzzle(samples.lists, () => {
+    ended = run_command("elm.txt")
+    expect ended.exit_code == 1 and ended.stderr.contains("can't use the terminal")
+  })
+}
+
+test "a new file isn't made until it's edited" with scenarios {
+  scenarios.run(main, autostart: false, () => {
+    process = open_puzzle()
+    _ = tasks.sleep(3s)
+    expect read_file("elm.txt") is none
+    process.type_text("Ann{quit}")
+    expect process.wait_for_exit(3s) == 0
+    expect read_file("elm.txt") is some(text)
+      and text.contains("People:")
+      and text.ends_with("\nAnn")
+  })
+}
+
+test "a file from Windows is read, and isn't rewritten for being looked at" with scenarios {
+  original = "\u{feff}{samples.finished.replace("\n", "\r\n")}"
+  with_puzzle(original, () => {
+    process = open_puzzle()
+    press(process, "", "Finished")
+    process.type_text(quit)
+    expect process.wait_for_exit(3s) == 0 and read_file("elm.txt") == original
+  })
+}
+
+test "a file that isn't text is left alone" with scenarios {
+  with_puzzle("", () => {
+    bytes: List<u8> = [0xff, 0xfe]
+    write_file("elm.txt", bytes)
+    ended = run_command("elm.txt")
+    expect ended.exit_code == 1 and ended.stderr.contains("UTF-8")
+    expect read_file_bytes("elm.txt") == bytes
+  })
+}
+
+test "a puzzle that can't be saved anywhere is printed at the end" with scenarios {
+  with_puzzle(samples.lists, () => {
+    process = open_puzzle()
+    main_host().edit_disk(disk => disk.free_bytes = 0)
+    press(process, "Ann owns the cat", "Not saved")
+    process.type_text(quit)
+    expect process.wait_for_exit(3s) == 1
+    expect process.terminal_output().cut_text(leave_full_screen).1 is some(after)
+      and after.contains("Ann owns the cat")
+  })
+}
+
+test "two copies on one file lose nothing, unless one is told to overwrite" with scenarios {
+  with_puzzle(samples.lists, () => {
+    write_file("elm.txt.unsaved-1", "old")
+    first = open_puzzle()
+    second = open_puzzle()
+    press(first, "Ann owns the cat{save_now}", "Saved.")
+    press(second, "Bob owns the dog{save_now}", "Not saved")
+    expect read_file("elm.txt") == "{samples.lists}Ann owns the cat"
+
+    press(second, save_now, "Saved.")
+    first.type_text(".{quit}")
+    expect first.wait_for_exit(3s) == 1
+    expect read_file("elm.txt") == "{samples.lists}Bob owns the dog"
+    expect read_file("elm.txt.unsaved-2") == "{samples.lists}Ann owns the cat."
+    expect read_file("elm.txt.unsaved-1") == "old"
+  })
+}
+
+test "what was typed a moment ago survives a kill" with scenarios {
+  with_puzzle(samples.lists, () => {
+    process = open_puzzle()
+    process.type_text("Ann owns the cat")
+    _ = tasks.sleep(1500ms)
+    process.signal(:kill)
+    expect screen(open_puzzle()).contains("Ann owns the cat")
+  })
+}
+
+test "whatever fails, the file has the old text or the new" with scenarios {
+  with_puzzle(samples.lists, () => {
+    code = simulate(() => {
+      process = start_command("elm.txt", has_terminal: true)
+      _ = tasks.sleep(100ms)
+      process.type_text("Ann owns the cat{quit}")
+      process.wait_for_exit(1m)
+    })
+
+    saved = read_file("elm.txt")
+    expect saved == "{samples.lists}Ann owns the cat" or code != 0 and saved == samples.lists
+  })
 }

@@ -37,6 +37,10 @@ pub fn show(edit app: App) {
     ui.column(width: :fixed(width), height: :fill, () => findings(app))
   }))
 
+  if not app.warning.is_empty() {
+    ui.text(app.warning, style: Style { color: :red, bold: true })
+  }
+
   ui.key_help()
 }
 
