@@ -7,6 +7,7 @@ import screen_io { ScreenIo }
 import terminal
 import extra/term_ui as ui
 import ./app { App }
+import ./handout
 import ./storage { ChangedElsewhere, Saved }
 import ./view
 
@@ -47,7 +48,7 @@ fn save(path: Path, edit state: State, overwrites: Bool) {
   }
 }
 
-fn file_keys(path: Path, edit state: State) {
+fn autosave(path: Path, edit state: State) {
   if ui.every("save", save_interval) { save(path, edit state, overwrites: false) }
 
   // Someone who presses Ctrl-S out of habit hasn't agreed to overwrite anything.
@@ -57,12 +58,24 @@ fn file_keys(path: Path, edit state: State) {
   }
 }
 
+fn export_key(path: Path, edit state: App) {
+  if not ui.is_pressed(:char('e'), mods: :ctrl, help: "export") { return }
+  text = handout.of(state) else {
+    state.notice = "Only a finished puzzle can be exported."
+    return
+  }
+
+  state.notice = "Exported to {path.display()}"
+  io.save(path, text) catch e { state.notice = "Not exported: {e}" }
+}
+
 // Takes over the terminal, runs the view until it ends, and then puts the terminal back.
-fn run_on_screen(path: Path, edit state: State) -> ui.Ending {
+fn run_on_screen(path: Path, export_path: Path, edit state: State) -> ui.Ending {
   (ending, received) = terminal.full_screen(time_to_stop, screen => with ScreenIo = screen.io() {
     options = ui.Options { uses_mouse: false }
     ui.run(edit state, options, (edit draft, edit provider) => with ui.View = edit provider {
-      file_keys(path, edit draft)
+      autosave(path, edit draft)
+      export_key(export_path, edit draft.app)
       view.show(edit draft.app)
     })
   })
@@ -92,9 +105,12 @@ fn save_at_end(path: Path, edit state: State) -> Bool {
 fn main() -> u8 {
   options = cli.read<Options>("clue-workshop") catch e { return cli.report(e) }
   path = options.file.path()
+  export_name = options.file.setting().with_extension("export.txt")
+    else return io.report(1, "clue-workshop: FILE has to name a file")
+  export_path: Path = "{export_name}"
   saved = storage.load(path) catch e { return io.report(1, "clue-workshop: {e}") }
   var state = State { app: App(saved.text), saved }
-  code: u8 = match run_on_screen(path, edit state) {
+  code: u8 = match run_on_screen(path, export_path, edit state) {
     :quit => 0
     :interrupted => 130  // as a shell reports Ctrl-C
   } catch e {

@@ -9,6 +9,7 @@ import ./samples
 
 const quit = "\x11"
 const save_now = "\x13"
+const export_now = "\x05"
 const leave_full_screen = "\x1b[?1049l"
 
 fn with_puzzle(text: Str, story: fn()) {
@@ -136,5 +137,19 @@ test "whatever fails, the file has the old text or the new" with scenarios {
 
     saved = read_file("elm.txt")
     expect saved == "{samples.lists}Ann owns the cat" or code != 0 and saved == samples.lists
+  })
+}
+
+test "Ctrl-E exports a puzzle beside its file, once it's finished" with scenarios {
+  with_puzzle(samples.lists, () => {
+    process = open_puzzle()
+    press(process, export_now, "Only a finished puzzle")
+    expect read_file("elm.export.txt") is none
+
+    press(process, "{samples.clues.replace("\n", "\r")}{export_now}", "Exported to elm.export.txt")
+    expect read_file("elm.export.txt") == handout.of(App(samples.finished))
+
+    main_host().edit_disk(disk => disk.free_bytes = 0)
+    press(process, export_now, "Not exported")
   })
 }

@@ -1,0 +1,81 @@
+// Writes a finished puzzle out for its solvers: the clues, then the hints, and last the answer.
+import unicode
+import ./app { App }
+import ./cast { Cast }
+import ./deduce
+import ./draft
+import ./hints { Hint }
+import ./puzzle { Arrangement, Kind }
+import ./wording { numbered }
+
+pub fn of(state: App) -> Text? {
+  claim (result is not none) == (state.review.verdict is :finished(_))
+
+  :finished(answer) = state.review.verdict else return none
+  names = state.review.draft.cast else panic("a finished puzzle has its lists")
+  text = state.editor.text()
+  sources = text.split('\n').list()
+  clues = state.review.draft.clues()
+  clue_lines = deduce.lines_of(clues)
+  steps =
+    hints.suggest(names.house_count, clues, answer).map(hint => hint_text(names, hint, clue_lines))
+
+  sections: List<Text> = [
+    title(state.review.draft, sources),
+    introduction(names),
+    "CLUES\n{numbered_list(clue_lines.map(line => copy unicode.trim(sources[line])))}",
+    "HINTS\n{numbered_list(steps)}\nThe rest follows by elimination.",
+    "ANSWER\n{answer_table(names, answer)}",
+  ]
+  "{sections.join("\n\n")}\n"
+}
+
+fn title(read: draft.Draft, sources: [Str]) -> Text {
+  if read.lines.find(:title) is some(line)
+      and sources[line].cut(':').1 is some(rest)
+      and not unicode.trim(rest).is_empty() {
+    return unicode.trim(rest)
+  }
+
+  "Logic puzzle"
+}
+
+fn introduction(names: Cast) -> Text {
+  var text = """
+    {if names.house_count == 4 { "Four" } else { "Five" }} people live in a row of houses, which are listed from left to right.
+    Each person has a different house, pet and job. "Left of" and "right of" mean
+    at any distance, unless a clue says "directly".
+
+    """
+  for kind in Kind.all {
+    list = kind.things(names.house_count).map(thing => names.name(thing)).join(", ")
+    text.add("\n{cast.heading(kind)}: {list}")
+  }
+
+  text
+}
+
+fn numbered_list(items: [Text]) -> Text {
+  var lines = List<Text>()
+  for at, item in items { lines.push("{"{at + 1}".pad_start(2)}. {item}") }
+  lines.join("\n")
+}
+
+// Solvers know a clue by its number in the handout, and not by its line in the designer's text.
+fn hint_text(names: Cast, hint: Hint, clue_lines: [Size]) -> Text {
+  clue_numbers = deduce.lines_of(clue_lines.map(line => hint.from_clues[line]))
+  hint_numbers = deduce.lines_of(hint.from_hints)
+  with_hints = if hint_numbers.is_empty() { "" } else { ", with {numbered("hint", hint_numbers)}" }
+  "From {numbered("clue", clue_numbers)}{with_hints}: {wording.fact(names, hint.fact)}"
+}
+
+fn answer_table(names: Cast, answer: Arrangement) -> Text {
+  var rows: List<List<Text>> = [["House", "Person", "Pet", "Job"]]
+  for house in Kind.house.things(names.house_count) {
+    rows.push(
+      [Kind.house, :person, :pet, :job].map(kind => copy names.name(answer.housemate(house, kind)))
+    )
+  }
+
+  unicode.format_table(rows, [:left, :left, :left, :left]).trim_end()
+}
