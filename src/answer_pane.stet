@@ -13,7 +13,8 @@ pub fn rows_needed(house_count: HouseCount) -> Size { house_count + 1 }
 
 // Marks each cell that isn't the same in `other`.
 pub fn draw(edit frame: Frame, title: Str, names: Cast, answer: Arrangement, other: Arrangement) {
-  frame.put(0, 0, title, Style { bold: true })
+  frame.put(0, 0, "─".repeat(frame.columns), Style { dim: true })
+  frame.put(0, 0, "{title} ", Style { bold: true })
   widths = column_widths(names, frame.columns)
   for row, person in Kind.person.things(names.house_count) {
     var column = 0

@@ -13,6 +13,7 @@ pub type App {
   pub readonly insight: Insight,
   // A small screen has room for the answers or for the whole grid, and not for both.
   pub hides_answers: Bool = false,
+  pub shows_help: Bool = false,
   // How the last command went. This takes the note's place until the next edit or move.
   pub notice: Text = "",
   // Why the text isn't being saved.

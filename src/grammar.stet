@@ -9,7 +9,7 @@ import ./puzzle { Clue, Kind, Relation, Thing }
 pub table SentenceProblem | message: Str {
   no_verb                 | "This fits none of the clue patterns."
   unknown_subject         | "This doesn't start with a listed person, job or pet owner."
-  unknown_object          | "The end of this names nothing in the lists that suits its verb."
+  unknown_object          | "What follows the verb isn't a listed name of the right kind."
   ambiguous               | "This could mean two things. Try changing a name."
 }
 

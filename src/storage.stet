@@ -8,7 +8,7 @@ const starter = """
   Pets: cat, dog, fish, parrot
   Jobs: baker, doctor, pilot, vet
 
-  # Write one clue on each line.
+  # One clue a line. F1 shows how.
 
   """
 

@@ -5,6 +5,7 @@ import ./answer_pane
 import ./app { App }
 import ./cast { Cast }
 import ./grid_pane
+import ./help
 import ./messages
 import ./puzzle { Arrangement }
 import ./review { Verdict }
@@ -23,6 +24,7 @@ table color_of(verdict: Verdict) -> tui.Color {
 
 // This runs again after every key or timer, so the state is only changed inside a handler.
 pub fn show(edit app: App) {
+  if ui.is_pressed(:function(1), help: "help") { app.shows_help = true }
   if ui.is_pressed(:tab, help: if app.hides_answers { "answers" } else { "whole grid" }) {
     app.hides_answers = not app.hides_answers
   }
@@ -42,6 +44,7 @@ pub fn show(edit app: App) {
   }
 
   ui.key_help()
+  if app.shows_help and help.show() { app.shows_help = false }
 }
 
 fn verdict_bar(app: App) {

@@ -144,3 +144,10 @@ test "a puzzle can be drawn at any size" (columns: u8, rows: u8, is_finished: Bo
   expect frame_after(if is_finished { samples.finished } else { five }, up, (columns, rows)).rows
     == rows
 }
+
+test "F1 shows the help, which keeps keys from the text until it's closed" {
+  help_key = "\x1bOP"
+  expect screen_after(samples.lists, help_key).contains("is a comment.")
+  closed = screen_after(samples.lists, "{help_key}xyz{help_key}Ann")
+  expect closed.contains(" 5 ? Ann") and not closed.contains("is a comment.")
+}
