@@ -1,0 +1,88 @@
+#!/usr/bin/env python3
+"""Runs the built program, $PROGRAM, on puzzles of five that are far longer than any real one."""
+import fcntl
+import os
+import pty
+import random
+import select
+import struct
+import subprocess
+import termios
+import time
+
+CLUE_COUNT = 1000
+
+# The intended answer: one row for each house, from the left.
+ANSWER = [
+    ["red", "Emil", "owl", "vet"],
+    ["green", "Bram", "fish", "teacher"],
+    ["blue", "Ada", "dog", "baker"],
+    ["white", "Cleo", "rabbit", "pilot"],
+    ["yellow", "Dara", "cat", "doctor"],
+]
+HOUSES, PEOPLE, PETS, JOBS = zip(*ANSWER)
+LISTS = [
+    "People: " + ", ".join(sorted(PEOPLE)),
+    "Houses: " + ", ".join(HOUSES),
+    "Pets: " + ", ".join(sorted(PETS)),
+    "Jobs: " + ", ".join(sorted(JOBS)),
+]
+RELATIONS = {
+    "next to": lambda a, b: abs(a - b) == 1,
+    "left of": lambda a, b: a < b,
+    "right of": lambda a, b: a > b,
+    "directly left of": lambda a, b: a == b - 1,
+    "directly right of": lambda a, b: a == b + 1,
+}
+
+
+def someone(house):
+    return random.choice([PEOPLE[house], f"the {PETS[house]} owner", f"the {JOBS[house]}"])
+
+
+def true_clue():
+    a, b = random.randrange(5), random.randrange(5)
+    words, holds = random.choice(list(RELATIONS.items()))
+    return f"{someone(a)} {'lives' if holds(a, b) else 'does not live'} {words} {someone(b)}."
+
+
+def play(name, clues, steps):
+    """Opens a puzzle, and for each step types its keys and waits for its text."""
+    with open(f"{name}.txt", "w") as file:
+        file.write("\n".join(LISTS + clues))
+    keyboard, terminal = pty.openpty()
+    fcntl.ioctl(terminal, termios.TIOCSWINSZ, struct.pack("4H", 24, 80, 0, 0))
+    program = subprocess.Popen([os.environ["PROGRAM"], f"{name}.txt"], stdin=terminal, stdout=terminal)
+    try:
+        for keys, expected in steps + [("\x11", "\x1b[?1049l")]:
+            started, output = time.time(), b""
+
+            # Ctrl-L draws the whole screen, and not just what changed.
+            os.write(keyboard, (keys + "\x0c").encode() if keys else b"")
+            while expected.encode() not in output:
+                assert select.select([keyboard], [], [], 60)[0], (name, expected, output)
+                output += os.read(keyboard, 65536)
+            print(f"{name}: {expected!r} after {time.time() - started:.2f} s")
+        assert program.wait(10) == 0
+    finally:
+        program.kill()
+
+
+random.seed(1)
+clues = [true_clue() for _ in range(CLUE_COUNT)]
+play("finished", clues, [
+    ("", "Finished"),
+    ("\x05", "Exported"),
+    ("\rAda owns the cat", "Conflict"),
+])
+with open("finished.export.txt") as file:
+    assert [line.split() for line in file.read().splitlines()[-5:]] == ANSWER
+
+# Nothing is wrong with these until the jobs are tried, after people and pets that have fewer places.
+weak = ["Ada lives left of Bram.", "The cat owner lives left of the dog owner.", "Cleo lives left of the owl owner."]
+circle = ["The baker lives next to the vet.", "The vet lives next to the pilot."]
+play("weak", weak * (CLUE_COUNT // len(weak)) + circle, [
+    ("", "Too weak"),
+    ("\x1b[A", f"Known by line {len(LISTS) + CLUE_COUNT}"),
+    ("\rThe pilot lives next to the baker", "Conflict"),
+])
