@@ -22,6 +22,9 @@ pub type App {
   // The verdict and the marks are never those of an earlier text.
   claim @review.draft == draft.parse(@editor.text())
 
+  // What's shown as known is never that of another text, or of another line.
+  claim @insight == insight.at_line(@review, caret_line_of(@editor))
+
 // The caret starts at the end, where the next clue goes.
 pub fn App.new(text: Str) -> App {
   editor = Editor.with_text(text, [])

@@ -1,5 +1,6 @@
 // A Session runs the view with no terminal.
 import extra/tui { Frame }
+import ./insight
 import ./samples
 
 const up = "\x1b[A"
@@ -150,4 +151,25 @@ test "F1 shows the help, which keeps keys from the text until it's closed" {
   expect screen_after(samples.lists, help_key).contains("is a comment.")
   closed = screen_after(samples.lists, "{help_key}xyz{help_key}Ann")
   expect closed.contains(" 5 ? Ann") and not closed.contains("is a comment.")
+}
+
+type Step = key(tui.Key, tui.Mods) | paste(Text) | clue(u8) | take_back | arrow(Bool)
+
+test "after any keys, the findings are those of the text as it stands" (steps: List<Step>) {
+  var app = App(samples.finished), session = ui.Session.new((80, 24))
+  clues = samples.clues.lines() + ["Ann is the pilot", "Dev lives at one end"]
+  for step in steps.first_items(40) {
+    match step {
+      :key(key, mods) => session.send_event(:key(key, mods))
+      :paste(text) => session.send_event(:paste(text))
+      :clue(choice) => session.send_event(:paste("\n{clues[choice % clues.size]}\n"))
+      :take_back => session.send_keys(undo)
+      :arrow(is_up) => session.send_event(:key(if is_up { :up } else { :down }, :plain))
+    }
+
+    _ = render(edit session, edit app)
+    fresh = App(app.editor.text()).review
+    expect app.review.verdict == fresh.verdict and app.review.marks == fresh.marks
+    expect app.insight == insight.at_line(fresh, app.caret_line())
+  }
 }
