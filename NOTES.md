@@ -20,3 +20,21 @@
 6. Only a finished puzzle is exported, with its true answer, and every hint follows from what it
    cites.
 7. What I typed is never lost unless I say so.
+
+## Other rules
+- Case, spacing and periods don't matter in a clue, and no other word or mark is ignored.
+- A name may be several words, but has no comma. Names in one list must differ, and two lists may
+  share one. A sentence that could then mean two things is unrecognized.
+- Each heading may appear once, anywhere in the text. No clue is read until all four lists are right.
+- "Or" means at least one of the two, and a denied "or" means neither.
+- While a line is unrecognized, the other clues are still solved and marked.
+- One conflict is marked at a time: the one whose last line comes first.
+- The text is saved each second and at the end, and only if it was edited. It's saved with LF line
+  endings and no byte-order mark. A file that isn't UTF-8 is refused.
+- If something else changes the file, saving stops with a warning, and Ctrl-S then overwrites it.
+- If the last save fails, the text goes to FILE.unsaved-1, or the next free number, or failing that
+  is printed. The exit code is then 1. Otherwise it's 0 after Ctrl-Q and 130 after Ctrl-C.
+- An export replaces the last one. It has every clue as it was written, even a dimmed one, and no
+  comments.
+- Each hint is the new match that was found to need the fewest clues, and then the fewest earlier
+  hints. None of what it cites can be left out, though a shorter argument may exist.
