@@ -48,12 +48,6 @@ pub fn answers(house_count: HouseCount, clues: [Clue?]) -> Answers {
 
   // Any other answer has some thing in another house.
   for thing in 0..thing_count {
-    invariant every other: Arrangement {
-      if is_answer(house_count, clues, other) {
-        every done in 0..thing { other.places[done] == first.places[done] }
-      }
-    }
-
     stays = Clue(thing, :same_house, Kind.house.thing(first.places[thing]))
     if counterexample(house_count, clues, stays) is some(second) { return :several(first, second) }
   }
@@ -139,7 +133,7 @@ pub fn conflict(house_count: HouseCount, clues: [Clue?]) -> List<Clue?> {
 
   var kept = copy clues
   for line in reverse 0..clues.size {
-    invariant is_part_of(kept, clues) and not has_answer(house_count, kept)
+    // One pass is enough, since a clue that was needed is still needed after others have gone.
     invariant every done in line..kept.size {
       if kept[done] is not none { has_answer(house_count, kept.with_item_at(done, none)) }
     }

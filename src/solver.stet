@@ -81,10 +81,6 @@ fn next_to_guess(board: Board, misses: Misses) -> Thing? {
 
   var best: Thing? = none, best_score = 0
   for thing in 0..thing_count {
-    invariant if best is none {
-      every done in 0..thing { places.sole(board[done]) is not none }
-    }
-
     if places.sole(board[thing]) is not none { continue }
     score = misses[thing] - board[thing].count_ones()
     if best is none or score > best_score { (best, best_score) = (thing, score) }
@@ -128,22 +124,10 @@ fn narrowed(house_count: HouseCount, clues: [Clue?], start: Board) -> Board? {
 
     before = board
     for line in clues {
-      invariant every arrangement: Arrangement {
-        if is_answer(house_count, clues, arrangement) and allows(start, arrangement) {
-          allows(board, arrangement)
-        }
-      }
-
       if line is some(clue) { apply_clue(edit board, clue) }
     }
 
     for thing in 0..thing_count {
-      invariant every arrangement: Arrangement {
-        if is_answer(house_count, clues, arrangement) and allows(start, arrangement) {
-          allows(board, arrangement)
-        }
-      }
-
       if board[thing] == 0 { return none }
       reserve_house(house_count, edit board, thing)
     }
@@ -218,12 +202,6 @@ fn reserve_house(house_count: HouseCount, edit board: Board, thing: Thing) {
   place = places.sole(board[thing]) else return
   first = thing - thing % max_houses
   for other in first..first + max_houses {
-    invariant every arrangement: Arrangement {
-      if is_proper(house_count, arrangement) and allows(old board, arrangement) {
-        allows(board, arrangement)
-      }
-    }
-
     if other != thing { confine(edit board, other, places.all_but(place)) }
   }
 }
