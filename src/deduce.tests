@@ -2,35 +2,39 @@ import ./model { Idea }
 
 test "it counts answers as trying them all does" (
   ideas: List<Idea?>,
-  seed: u16,
+  seed: u32,
   allows_lies: Bool,
 ) {
-  clues = model.clues_from(ideas, seed, allows_lies)
-  all = model.answers(clues)
-  match answers(4, clues) {
+  size: HouseCount = each(4, 5)
+  clues = model.head_start(size, seed) + model.clues_from(size, ideas, seed, allows_lies)
+  all = model.answers(size, clues)
+  match answers(size, clues) {
     :no_answer => expect all.is_empty()
     :one(answer) => expect all == [answer]
     :several(first, second) => expect first != second and all.has(first) and all.has(second)
   }
 }
 
-test "a clue is redundant just when it rules nothing out" (ideas: List<Idea?>, seed: u16) {
-  clues = model.clues_from(ideas.first_items(12), seed, false)
-  count = model.answers(clues).size
+test "a clue is redundant just when it rules nothing out" (ideas: List<Idea?>, seed: u32) {
+  size: HouseCount = each(4, 5)
+  clues = model.head_start(size, seed) + model.clues_from(size, ideas.first_items(12), seed, false)
+  count = model.answers(size, clues).size
   for line in lines_of(clues) {
     others = clues[..line] + clues[line + 1..]
-    expect is_redundant(4, clues, line) == (model.answers(others).size == count)
+    expect is_redundant(size, clues, line)
+      == (model.answers(size, others, limit: count + 1).size == count)
   }
 }
 
-test "a conflict has no answer, and needs each of its clues" (ideas: List<Idea?>, seed: u16) {
-  clues = model.clues_from(ideas, seed, true)
-  if answers(4, clues) is not :no_answer { return }
+test "a conflict has no answer, and needs each of its clues" (ideas: List<Idea?>, seed: u32) {
+  size: HouseCount = each(4, 5)
+  clues = model.clues_from(size, ideas, seed, true)
+  if answers(size, clues) is not :no_answer { return }
 
-  kept = conflict(4, clues)
-  expect model.answers(kept).is_empty()
+  kept = conflict(size, clues)
+  expect not model.has_answer(size, kept)
   for line in lines_of(kept) {
-    expect not model.answers(kept[..line] + kept[line + 1..]).is_empty()
+    expect model.has_answer(size, kept[..line] + kept[line + 1..])
   }
 }
 
@@ -49,11 +53,12 @@ test "a fact's reasons are the earliest clues that show it" {
   expect reasons(5, clues, lives_in(3, 3)) is none
 }
 
-test "a fact is known just when every answer agrees on it" (ideas: List<Idea?>, seed: u16) {
-  clues = model.clues_from(ideas, seed, false)
-  all = model.answers(clues)
-  facts = known_facts(4, clues) else panic("true clues have an answer")
-  for pairing in puzzle.pairings(4) {
+test "a fact is known just when every answer agrees on it" (ideas: List<Idea?>, seed: u32) {
+  size: HouseCount = each(4, 5)
+  clues = model.head_start(size, seed) + model.clues_from(size, ideas, seed, false)
+  all = model.answers(size, clues)
+  facts = known_facts(size, clues) else panic("true clues have an answer")
+  for pairing in puzzle.pairings(size) {
     expect facts.has(pairing) == all.all(answer => model.is_so(pairing, answer))
     expect facts.has(pairing.opposite()) == not all.any(answer => model.is_so(pairing, answer))
   }

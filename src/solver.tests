@@ -3,15 +3,23 @@ import ./puzzle { Kind }
 
 test "it finds an answer just when trying them all does" (
   ideas: List<Idea?>,
-  seed: u16,
+  seed: u32,
   allows_lies: Bool,
 ) {
-  clues = model.clues_from(ideas, seed, allows_lies)
-  answers = model.answers(clues)
-  if find(4, clues) is some(found) { expect answers.has(found) } else { expect answers.is_empty() }
+  size: HouseCount = each(4, 5)
+  clues = model.head_start(size, seed) + model.clues_from(size, ideas, seed, allows_lies)
+  answers = model.answers(size, clues)
+  if find(size, clues) is some(found) {
+    expect answers.has(found)
+  } else {
+    expect answers.is_empty()
+  }
 }
 
-test "the model has every arrangement of four" { expect model.answers([]).size == 24 * 24 * 24 }
+test "any arrangement can be the answer" (seed: u32) {
+  size: HouseCount = each(4, 5)
+  expect find(size, model.finished(size, [], seed)) == model.intended(size, seed)
+}
 
 test "a row of five has room for five in order, and a row of four hasn't" {
   row = [
