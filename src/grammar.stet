@@ -122,7 +122,11 @@ pub fn Grammar.parse(self, sentence: Str) -> Clue {
 // Returns each clue that the words after the verb could make.
 fn Grammar.readings(self, subject: Thing, verb: Verb, rest: Str) -> List<Clue> {
   var objects = @named(rest, verb.role).map(object => (object, object))
-  objects.append(@pairs(rest.trim_prefix("either "), " or ", verb.role))
+  objects.append(@pairs(rest, " or ", verb.role))
+  if rest.strip_prefix("either ") is some(choices) {
+    objects.append(@pairs(choices, " or ", verb.role))
+  }
+
   if verb.role is :house and ends.has(rest) { objects.push(@end_houses) }
 
   var clues = objects.map(pair => verb.clue(subject, pair))

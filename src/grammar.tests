@@ -1,3 +1,6 @@
+import random { Rng }
+import ./english { English, Lists, pick }
+
 const ann: Thing = 0
 const mary_jane: Thing = 1
 const red: Thing = 5
@@ -108,4 +111,116 @@ test "a sentence with two meanings is refused, and other odd names work" {
   expect grammar.parse(
     each("D is not A", "A owns the cat or dog", "A is the cat owner")
   ) fails SentenceProblem.ambiguous
+}
+
+test "a name can start with the word either" {
+  grammar =
+    grammar_of(["A, B, C, D", "1, 2, 3, 4", "cat, either cat, either dog, owl", "w, x, y, z"])
+  expect grammar.parse("A owns either cat or owl") fails SentenceProblem.ambiguous
+  expect grammar.parse("A owns either dog or owl") == either(0, :same_house, 12, 13)
+}
+
+test "the ends of a row of five are its first and fifth houses" {
+  expect reader_of(plain_lists(5)).parse("Ann lives at one end.") == either(ann, :same_house, 5, 9)
+}
+
+fn plain_lists(size: Size) -> Lists {
+  all: Lists = [
+    ["ann", "mary jane", "cara", "dev", "zoë"],
+    ["red", "blue", "light green", "7", "white"],
+    ["cat", "guinea pig", "dog", "owl", "fish"],
+    ["baker", "artist", "vet", "bus driver", "pilot"],
+  ]
+  all.map(names => copy names[..size])
+}
+
+fn reader_of(lists: Lists) -> Grammar { Grammar(Cast.of(lists) else panic("a list is wrong")) }
+
+test "every way to name a thing names that thing, wherever it can stand" {
+  lists = plain_lists(each(4, 5))
+  (reader, model) = (reader_of(lists), English(lists))
+  subjects = model.phrases(:someone)
+  takes = each(english.Takes.all)
+  verb = english.verbs.first_where(each => each.takes == takes) else panic("no verb takes that")
+  objects = model.phrases(takes)
+  for at in 0..max(subjects.size, objects.size) {
+    for ending in model.endings(
+      verb,
+      objects[at % objects.size],
+      objects[(at + 7) % objects.size],
+    ) {
+      (words, clue) = english.sentence(subjects[at % subjects.size], verb, ending)
+      expect reader.parse(words) == clue
+    }
+  }
+}
+
+test "every verb means what it says, with every ending" {
+  lists = plain_lists(each(4, 5))
+  (reader, model) = (reader_of(lists), English(lists))
+  for at, verb in english.verbs {
+    objects = model.phrases(verb.takes)
+    for ending in model.endings(verb, objects[0], objects[objects.size - 1]) {
+      (words, clue) = english.sentence(model.phrases(:someone)[at], verb, ending)
+      expect reader.parse(words) == clue
+    }
+  }
+}
+
+fn expect_same_reading(reader: Grammar, model: English, words: Str) {
+  meanings = model.meanings(words)
+  found = some(reader.parse(words)) catch problem {
+    expect (problem is :ambiguous) == (meanings.size > 1)
+    none
+  }
+
+  expect found == if meanings is [only] { some(only) } else { none }
+}
+
+const stray_words: List<Text> = [
+  "not", "never", "no", "or", "nor", "and", "either", "neither", "the", "directly", "owner", "?",
+]
+
+// Drops, adds, changes or moves a word, or leaves the sentence alone.
+fn garbled(edit rng: Rng, sentence: Str, others: [Text]) -> Text {
+  var words = sentence.words().map(word => copy word)
+  (at, other) = (rng.below(words.size), rng.below(words.size))
+  match rng.below(5) {
+    0 => _ = words.remove(at)
+    1 => words.insert(rng.below(words.size + 1), pick(edit rng, others))
+    2 => words[at] = pick(edit rng, others)
+    3 => words.swap(at, other)
+    else => {}
+  }
+
+  words.join(" ")
+}
+
+test "a garbled sentence is refused, unless it's another clue" (is_five: Bool, seed: u64) {
+  lists = plain_lists(if is_five { 5 } else { 4 })
+  (reader, model) = (reader_of(lists), English(lists))
+  others = stray_words + plain_lists(5).flat_map(names => names)
+  var rng = random.new(seed)
+  for _ in 0..30 {
+    (words, _) = model.any_sentence(edit rng)
+    expect_same_reading(reader, model, garbled(edit rng, words, others))
+  }
+}
+
+// Each of these is, or has, a word of the patterns.
+const awkward_names: List<Text> = [
+  "x", "y", "is", "not x", "either x", "neither x", "x or y", "x nor y", "the x", "x owner",
+  "x house", "one end", "x is y", "x owns",
+]
+
+test "whatever the names, a sentence is read just when it has one meaning" (
+  is_five: Bool,
+  seed: u64,
+) {
+  var rng = random.new(seed)
+  lists = List.filled_by(4, _ => rng.sample(awkward_names, if is_five { 5 } else { 4 }))
+  (reader, model) = (reader_of(lists), English(lists))
+  for _ in 0..20 {
+    expect_same_reading(reader, model, model.any_sentence(edit rng).0)
+  }
 }

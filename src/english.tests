@@ -1,0 +1,154 @@
+// A slow, plain account of the clue patterns, which writes out every way to say each thing. It
+// shares nothing with the real grammar, and takes its words in lower case, with single spaces.
+import random { Rng }
+import ./puzzle { Clue, Relation, Thing }
+
+// The people, the houses, the pets and the jobs.
+pub type Lists = List<List<Text>>
+
+pub data Phrase { words: Text, thing: Thing }
+
+pub data Verb { words: Text, relation: Relation, is_denied: Bool, takes: Takes }
+pub type Takes = someone | a_pet | a_house | someone_or_a_house
+
+// What follows a verb.
+pub data Ending { words: Text, object: Thing, alternative: Thing, is_neither: Bool = false }
+
+pub const verbs: List<Verb> = all_verbs()
+
+fn all_verbs() -> List<Verb> {
+  rows: List<(Str, Str, Relation, Takes)> = [
+    ("owns", "own", :same_house, :a_pet),
+    ("has", "have", :same_house, :a_pet),
+    ("keeps", "keep", :same_house, :a_pet),
+    ("lives in", "live in", :same_house, :a_house),
+    ("lives at", "live at", :same_house, :a_house),
+  ]
+  neighbors: List<(Str, Relation)> = [
+    ("next to", :next_to),
+    ("left of", :left_of),
+    ("to the left of", :left_of),
+    ("somewhere left of", :left_of),
+    ("somewhere to the left of", :left_of),
+    ("directly left of", :just_left_of),
+    ("directly to the left of", :just_left_of),
+    ("right of", :right_of),
+    ("to the right of", :right_of),
+    ("somewhere right of", :right_of),
+    ("somewhere to the right of", :right_of),
+    ("directly right of", :just_right_of),
+    ("directly to the right of", :just_right_of),
+  ]
+
+  var all = three_forms(["is", "is not", "isn't"], :same_house, :someone)
+  for (affirmed, base, relation, takes) in rows {
+    all += three_forms([affirmed, "does not {base}", "doesn't {base}"], relation, takes)
+  }
+
+  for (place, relation) in neighbors {
+    forms: List<Text> = ["lives {place}", "does not live {place}", "doesn't live {place}"]
+    all += three_forms(forms, relation, :someone_or_a_house)
+  }
+
+  all
+}
+
+fn three_forms(forms: [Text], relation: Relation, takes: Takes) -> List<Verb> {
+  List.filled_by(3, at => Verb { words: forms[at], relation, is_denied: at > 0, takes })
+}
+
+pub type English { size: Int, someone: List<Phrase>, pets: List<Phrase>, houses: List<Phrase> }
+
+pub fn English.new(lists: Lists) -> English {
+  pets = fill(listed(lists, 2), ["_", "the _", "a _", "an _"])
+  houses = fill(listed(lists, 1), ["_", "the _", "_ house", "the _ house", "house _"])
+  someone = listed(lists, 0)
+    + fill(listed(lists, 3), ["the _", "a _", "an _"])
+    + fill(pets, ["_ owner", "the owner of _", "the person who owns _"])
+    + fill(houses, ["the person in _", "the owner of _"])
+  English { size: lists[0].size, someone, pets, houses }
+}
+
+fn listed(lists: Lists, kind: Size) -> List<Phrase> {
+  List.filled_by(lists[kind].size, at => Phrase { words: lists[kind][at], thing: 5 * kind + at })
+}
+
+fn fill(phrases: [Phrase], forms: [Str]) -> List<Phrase> {
+  phrases.flat_map(phrase => {
+    forms.map(form => Phrase { words: form.replace("_", phrase.words), thing: phrase.thing })
+  })
+}
+
+pub fn English.phrases(self, takes: Takes) -> List<Phrase> {
+  match takes {
+    :someone => @someone
+    :a_pet => @pets
+    :a_house => @houses
+    :someone_or_a_house => @someone + @houses
+  }
+}
+
+// Every ending that the verb can have with these one or two objects, or with none.
+pub fn English.endings(self, verb: Verb, first: Phrase, second: Phrase) -> List<Ending> {
+  (a, b, object, alternative) = (first.words, second.words, first.thing, second.thing)
+  var all: List<Ending> = [
+    Ending { words: a, object, alternative: object },
+    Ending { words: "{a} or {b}", object, alternative },
+    Ending { words: "either {a} or {b}", object, alternative },
+  ]
+  if not verb.is_denied {
+    all.push(Ending { words: "neither {a} nor {b}", object, alternative, is_neither: true })
+  }
+
+  if verb.takes is :a_house {
+    for words in ["one end", "an end", "either end"] {
+      all.push(Ending { words, object: 5, alternative: if @size == 4 { 8 } else { 9 } })
+    }
+  }
+
+  all
+}
+
+pub fn sentence(subject: Phrase, verb: Verb, ending: Ending) -> (Text, Clue) {
+  clue = Clue {
+    subject: subject.thing,
+    relation: verb.relation,
+    object: ending.object,
+    alternative: ending.alternative,
+    is_denied: verb.is_denied or ending.is_neither,
+  }
+
+  ("{subject.words} {verb.words} {ending.words}", clue)
+}
+
+pub fn pick<T: Copy>(edit rng: Rng, items: [T]) -> T { items[rng.below(items.size)] }
+
+pub fn English.any_sentence(self, edit rng: Rng) -> (Text, Clue) {
+  // Most of the verbs are about neighbors, so their kind is picked first.
+  takes = pick(edit rng, Takes.all)
+  verb = pick(edit rng, verbs.filter(each => each.takes == takes))
+  objects = @phrases(takes)
+  endings = @endings(verb, pick(edit rng, objects), pick(edit rng, objects))
+  sentence(pick(edit rng, @someone), verb, pick(edit rng, endings))
+}
+
+// Every clue that can be said in just these words. It only tries the parts that appear in them.
+pub fn English.meanings(self, words: Str) -> List<Clue> {
+  var found = List<Clue>()
+  for verb in verbs.filter(each => words.contains(each.words)) {
+    // There's always one object, since "one end" has to be tried even if no house is named.
+    all = @phrases(verb.takes)
+    objects = all.filter(each => words.contains(each.words)) + [all[0]]
+    for subject in @someone.filter(each => words.starts_with(each.words)) {
+      if not words.starts_with("{subject.words} {verb.words} ") { continue }
+      for first in objects {
+        for ending in objects.flat_map(second => @endings(verb, first, second)) {
+          (said, clue) = sentence(subject, verb, ending)
+          if said == words { found.push_unique(clue) }
+        }
+      }
+    }
+  }
+
+  found
+}
