@@ -6,6 +6,16 @@ import ./puzzle { Clue, Relation, Thing }
 // The people, the houses, the pets and the jobs.
 pub type Lists = List<List<Text>>
 
+pub fn plain_lists(size: Size) -> Lists {
+  all: Lists = [
+    ["ann", "mary jane", "cara", "dev", "zoë"],
+    ["red", "blue", "light green", "7", "white"],
+    ["cat", "guinea pig", "dog", "owl", "fish"],
+    ["baker", "artist", "vet", "bus driver", "pilot"],
+  ]
+  all.map(names => copy names[..size])
+}
+
 pub data Phrase { words: Text, thing: Thing }
 
 pub data Verb { words: Text, relation: Relation, is_denied: Bool, takes: Takes }
@@ -151,4 +161,49 @@ pub fn English.meanings(self, words: Str) -> List<Clue> {
   }
 
   found
+}
+
+// Picks one of the ways to say the clue.
+fn English.say(self, edit rng: Rng, clue: Clue) -> Text {
+  var ways = List<Text>()
+  subject = pick(edit rng, @someone.filter(phrase => phrase.thing == clue.subject))
+  for verb in verbs.filter(each => each.relation == clue.relation) {
+    objects = @phrases(verb.takes)
+    first = rng.choice(objects.filter(phrase => phrase.thing == clue.object)) else continue
+    second = rng.choice(objects.filter(phrase => phrase.thing == clue.alternative)) else continue
+    for ending in @endings(verb, first, second) {
+      (words, meaning) = sentence(subject, verb, ending)
+      if meaning == clue { ways.push(words) }
+    }
+  }
+
+  pick(edit rng, ways)
+}
+
+// A puzzle's lines: its four plain lists, and then a sentence for each clue or a comment for none.
+pub fn write_out(size: Size, clues: [Clue?], seed: u32) -> List<Text> {
+  lists = plain_lists(size)
+  model = English(lists)
+  var rng = random.new(seed), lines = List<Text>()
+  for at, heading in ["People", "Houses", "Pets", "Jobs"] {
+    lines.push("{heading}: {lists[at].join(", ")}")
+  }
+
+  for line in clues {
+    lines.push(if line is some(clue) { "{model.say(edit rng, clue)}." } else { "# To do" })
+  }
+
+  lines
+}
+
+// The name of each thing in one house, by kind.
+pub fn household(size: Size, answer: puzzle.Arrangement, place: Int) -> List<Text> {
+  var names = List<Text>()
+  for kind, list in plain_lists(size) {
+    for at, name in list {
+      if answer.places[5 * kind + at] == place { names.push(name) }
+    }
+  }
+
+  names
 }

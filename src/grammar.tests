@@ -121,23 +121,14 @@ test "a name can start with the word either" {
 }
 
 test "the ends of a row of five are its first and fifth houses" {
-  expect reader_of(plain_lists(5)).parse("Ann lives at one end.") == either(ann, :same_house, 5, 9)
-}
-
-fn plain_lists(size: Size) -> Lists {
-  all: Lists = [
-    ["ann", "mary jane", "cara", "dev", "zoë"],
-    ["red", "blue", "light green", "7", "white"],
-    ["cat", "guinea pig", "dog", "owl", "fish"],
-    ["baker", "artist", "vet", "bus driver", "pilot"],
-  ]
-  all.map(names => copy names[..size])
+  expect reader_of(english.plain_lists(5)).parse("Ann lives at one end.")
+    == either(ann, :same_house, 5, 9)
 }
 
 fn reader_of(lists: Lists) -> Grammar { Grammar(Cast.of(lists) else panic("a list is wrong")) }
 
 test "every way to name a thing names that thing, wherever it can stand" {
-  lists = plain_lists(each(4, 5))
+  lists = english.plain_lists(each(4, 5))
   (reader, model) = (reader_of(lists), English(lists))
   subjects = model.phrases(:someone)
   takes = each(english.Takes.all)
@@ -156,7 +147,7 @@ test "every way to name a thing names that thing, wherever it can stand" {
 }
 
 test "every verb means what it says, with every ending" {
-  lists = plain_lists(each(4, 5))
+  lists = english.plain_lists(each(4, 5))
   (reader, model) = (reader_of(lists), English(lists))
   for at, verb in english.verbs {
     objects = model.phrases(verb.takes)
@@ -197,9 +188,9 @@ fn garbled(edit rng: Rng, sentence: Str, others: [Text]) -> Text {
 }
 
 test "a garbled sentence is refused, unless it's another clue" (is_five: Bool, seed: u64) {
-  lists = plain_lists(if is_five { 5 } else { 4 })
+  lists = english.plain_lists(if is_five { 5 } else { 4 })
   (reader, model) = (reader_of(lists), English(lists))
-  others = stray_words + plain_lists(5).flat_map(names => names)
+  others = stray_words + english.plain_lists(5).flat_map(names => names)
   var rng = random.new(seed)
   for _ in 0..30 {
     (words, _) = model.any_sentence(edit rng)

@@ -1,3 +1,6 @@
+import ./english { English }
+import ./model { Idea }
+import ./puzzle { Clue, HouseCount }
 import ./samples
 
 test "a puzzle that isn't finished has no handout" {
@@ -46,6 +49,98 @@ test "a handout has the clues without the comments, then the hints and the answe
     green  Ann     cat     teacher
     blue   Dev     parrot  baker
     white  Bob     dog     doctor
+
+    """
+}
+
+// Takes the lines of a list that's numbered from 1, and returns them without their numbers.
+fn unnumbered(lines: [Str]) -> List<Text> {
+  List.filled_by(lines.size, at => {
+    copy (lines[at].trim().strip_prefix("{at + 1}. ") else panic("a number is wrong"))
+  })
+}
+
+// The items whose numbers appear in the words.
+fn cited(words: Str, items: [Clue?]) -> List<Clue?> {
+  words.replace(",", "").words().filter_map(word => word.to_int()).map(number => items[number - 1])
+}
+
+// Checks each hint as a solver would, and returns what they say.
+fn follow_hints(size: HouseCount, clues: [Clue?], lines: [Text]) -> List<Clue?> {
+  reader = English(english.plain_lists(size))
+  var given = List<Clue?>()
+  for line in lines {
+    (citation, some(said)) = line.cut_text(": ") else panic("a hint cites nothing")
+    [fact] = reader.meanings(said.lower_ascii().trim_suffix(".")) else panic("a hint is unclear")
+    (clue_part, hint_part) = citation.cut_text(", with hint")
+    expect clue_part.starts_with("From clue")
+
+    grounds = cited(clue_part, clues) + cited(hint_part else "", given)
+    denial: List<Clue?> = [fact.opposite()]
+    expect not model.has_answer(size, denial + grounds)
+    for at in 0..grounds.size {
+      expect model.has_answer(size, denial + grounds[..at] + grounds[at + 1..])
+    }
+
+    given.push(fact)
+  }
+
+  given
+}
+
+test "someone with only the handout can follow its hints to its answer" (
+  ideas: List<Idea?>,
+  seed: u32,
+) {
+  (size, count_word) = each((HouseCount(4), "Four"), (HouseCount(5), "Five"))
+  by_line = model.finished(size, ideas.first_items(12), seed)
+  lines = english.write_out(size, by_line, seed)
+  text = of(App(lines.join("\n"))) else panic("it isn't finished")
+  [_, opening, lists, clue_part, hint_part, answer_part] =
+    text.split_text("\n\n").list() else panic("a section is missing")
+  expect opening.starts_with("{count_word} people") and lists == lines[..4].join("\n")
+  expect unnumbered(clue_part.lines()[1..]) == lines[4..].filter(line => not line.starts_with("#"))
+
+  hint_lines = hint_part.trim_suffix("\nThe rest follows by elimination.").lines()[1..]
+  given = follow_hints(size, by_line.filter(line => line is not none), unnumbered(hint_lines))
+  answer = model.intended(size, seed)
+  expect model.answers(size, given, limit: 2) == [answer]
+
+  rows = answer_part.lines()[2..]
+  expect rows.size == size
+  for place, row in rows {
+    [person, house, pet, job] = english.household(size, answer, place) else panic("it's not proper")
+    expect row.words().list().join(" ") == "{house} {person} {pet} {job}"
+  }
+}
+
+const harbor: [u8] = embed "../examples/harbor.txt"
+
+test "the example of five is exported with all twelve of its hints" {
+  text = of(App(harbor.utf8_lossy())) else panic("it isn't finished")
+  expect text.starts_with("Harbor Lane\n\nFive people live in a row")
+  expect text.cut_text("\nHINTS\n").1 == """
+     1. From clue 9: The baker owns the dog.
+     2. From clue 7: The pilot owns the rabbit.
+     3. From clues 1, 2, 3, 5 and 10, with hint 2: Ada owns the dog.
+     4. From clue 8, with hints 1 and 3: Dara is the doctor.
+     5. From clues 1, 3, 5 and 10, with hints 2 and 3: Bram owns the fish.
+     6. From clues 1, 2 and 3, with hints 3, 4 and 5: Cleo is the pilot.
+     7. From clues 2, 3 and 6, with hints 1, 4, 5 and 6: Bram lives in the green house.
+     8. From clue 2, with hints 5 and 7: Emil lives in the red house.
+     9. From clue 5, with hints 3, 5, 7 and 8: Ada lives in the blue house.
+    10. From clue 1, with hints 3 and 9: The pilot lives in the white house.
+    11. From clue 4, with hints 2, 3, 5, 7, 9 and 10: The cat owner lives in the yellow house.
+    12. From clue 4, with hints 1, 2, 3, 5, 6, 7 and 8: Bram is the teacher.
+    The rest follows by elimination.
+
+    ANSWER
+    House   Person  Pet     Job
+    red     Emil    owl     vet
+    green   Bram    fish    teacher
+    blue    Ada     dog     baker
+    white   Cleo    rabbit  pilot
+    yellow  Dara    cat     doctor
 
     """
 }
