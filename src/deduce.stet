@@ -21,6 +21,15 @@ pub spec fn is_implied(house_count: Int, clues: [Clue?], fact: Clue) -> Bool {
   }
 }
 
+// Without any one of the clues, the fact wouldn't follow.
+pub spec fn needs_each(house_count: Int, clues: [Clue?], fact: Clue) -> Bool {
+  every line in 0..clues.size {
+    if clues[line] is not none {
+      not is_implied(house_count, clues.with_item_at(line, none), fact)
+    }
+  }
+}
+
 // Removing the line leaves the same answers.
 pub spec fn adds_nothing(house_count: Int, clues: [Clue?], line: Int) -> Bool {
   0 <= line < clues.size and every arrangement: Arrangement {
@@ -154,13 +163,20 @@ pub fn reasons(house_count: HouseCount, clues: [Clue?], fact: Clue) -> List<Clue
     is_part_of(kept, clues) and is_implied(house_count, kept, fact)
   }
 
+  // Clues that conflict imply anything, and no caller asks about those.
+  claim if result is some(kept) and has_answer(house_count, clues) {
+    needs_each(house_count, kept, fact)
+  }
+
   if not follows(house_count, clues, fact) { return none }
   kept = conflict(house_count, supposing_not(clues, fact))
   copy kept[..clues.size]
 }
 
-// The lines that have a clue.
+// The lines that have a clue, in order.
 pub fn lines_of(clues: [Clue?]) -> List<Size> {
+  claim result.size == clues.count(clue => clue is not none)
+  claim every at in 1..result.size { result[at - 1] < result[at] }
   claim every line in result { line < clues.size and clues[line] is not none }
   claim every line in 0..clues.size {
     if clues[line] is not none { result.has(line) }

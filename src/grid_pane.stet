@@ -3,7 +3,7 @@ import unicode
 import extra/tui { Frame, Style }
 import ./cast { Cast }
 import ./insight { Insight }
-import ./puzzle { Clue, HouseCount, Kind, Thing }
+import ./puzzle { Clue, HouseCount, Kind, things_of }
 
 // Names run down the top of the columns, cut to at least this many letters.
 const min_heading_rows = 3
@@ -45,10 +45,6 @@ pub fn draw(edit frame: Frame, names: Cast, found: Insight) {
       }
     }
   }
-}
-
-fn things_of(kinds: [Kind], house_count: HouseCount) -> List<Thing> {
-  kinds.flat_map(kind => kind.things(house_count))
 }
 
 fn widest(names: Cast, kinds: [Kind]) -> Int { kinds.map(kind => names.widest(kind)).max() else 0 }

@@ -1,5 +1,5 @@
 // Suggests an order in which to give away a finished puzzle's answer.
-import ./deduce { is_implied, is_part_of }
+import ./deduce { is_implied, is_only_answer, is_part_of, needs_each }
 import ./puzzle { Arrangement, Clue, HouseCount, is_true }
 import ./solver
 
@@ -7,21 +7,35 @@ import ./solver
 // doesn't need blanked out.
 pub data Hint { fact: Clue, from_hints: List<Clue?>, from_clues: List<Clue?> }
 
+// The hint is news, it follows from what it cites, and none of that can be left out.
 spec fn is_sound(hint: Hint, house_count: Int, earlier: [Clue?], clues: [Clue?]) -> Bool {
   is_part_of(hint.from_hints, earlier)
     and is_part_of(hint.from_clues, clues)
+    and not is_implied(house_count, earlier, hint.fact)
     and is_implied(house_count, hint.from_hints + hint.from_clues, hint.fact)
+    and needs_each(house_count, hint.from_hints + hint.from_clues, hint.fact)
 }
 
-// Each hint is a match that the earlier ones don't give away. They stop when the rest of the answer
-// follows from them by elimination.
+fn cited(lines: [Clue?]) -> Size { lines.count(line => line is not none) }
+
+spec fn is_as_easy(hint: Hint, other: Hint) -> Bool {
+  cited(hint.from_clues) < cited(other.from_clues)
+    or cited(hint.from_clues) == cited(other.from_clues)
+      and cited(hint.from_hints) <= cited(other.from_hints)
+}
+
+// Each hint is a match that the earlier ones don't give away.
 pub fn suggest(house_count: HouseCount, clues: [Clue?], answer: Arrangement) -> List<Hint> {
+  proved require is_only_answer(house_count, clues, answer)
   claim every at, hint in result {
     is_true(hint.fact, answer)
       and is_sound(hint, house_count, result[..at].map(earlier => some(earlier.fact)), clues)
   }
 
-  matches = puzzle.pairings(house_count).filter(pairing => solver.holds(pairing, answer))
+  // The rest follows by elimination: the hints leave one answer, without the help of any clue.
+  claim is_only_answer(house_count, result.map(hint => some(hint.fact)), answer)
+
+  matches = matches_in(house_count, answer)
   var hints = List<Hint>()
   while easiest(house_count, matches, hints.map(earlier => some(earlier.fact)), clues)
       is some(hint) {
@@ -31,20 +45,76 @@ pub fn suggest(house_count: HouseCount, clues: [Clue?], answer: Arrangement) -> 
   hints
 }
 
-// Picks the new fact that takes the fewest clues, and then the fewest earlier hints.
-fn easiest(house_count: HouseCount, facts: [Clue], earlier: [Clue?], clues: [Clue?]) -> Hint? {
-  claim if result is some(hint) {
-    facts.has(hint.fact) and is_sound(hint, house_count, earlier, clues)
+// The pairings that are true of the answer. No other arrangement has them all.
+fn matches_in(house_count: HouseCount, answer: Arrangement) -> List<Clue> {
+  proved require puzzle.is_proper(house_count, answer)
+  claim every fact in result { is_true(fact, answer) }
+  claim every other: Arrangement {
+    if puzzle.is_proper(house_count, other) and every fact in result { is_true(fact, other) } {
+      other == answer
+    }
   }
 
-  facts
-    .filter_map(fact => hint_for(house_count, fact, earlier, clues))
-    .min_by(hint => (deduce.lines_of(hint.from_clues).size, deduce.lines_of(hint.from_hints).size))
+  all = puzzle.pairings(house_count)
+  matches = all.filter(pairing => solver.holds(pairing, answer))
+  prove every thing: puzzle.Thing {
+    if puzzle.is_listed(house_count, thing) and puzzle.kind_of(thing) is not :house {
+      matches.has(Clue(thing, :same_house, puzzle.Kind.house.thing(answer.places[thing])))
+    }
+  }
+
+  prove every other: Arrangement {
+    if puzzle.is_proper(house_count, other) and every fact in matches { is_true(fact, other) } {
+      every thing in 0..puzzle.thing_count { other.places[thing] == answer.places[thing] }
+    }
+  }
+
+  matches
+}
+
+// Picks the new fact that takes the fewest clues, and then the fewest earlier hints.
+fn easiest(house_count: HouseCount, facts: [Clue], earlier: [Clue?], clues: [Clue?]) -> Hint? {
+  proved require deduce.has_answer(house_count, earlier + clues)
+  proved require every fact in facts { is_implied(house_count, clues, fact) }
+  claim if result is some(hint) {
+    facts.has(hint.fact) and is_sound(hint, house_count, earlier, clues)
+  } else {
+    every fact in facts { is_implied(house_count, earlier, fact) }
+  }
+
+  claim every fact in facts {
+    if result is some(hint) and hint_for(house_count, fact, earlier, clues) returns some(other) {
+      is_as_easy(hint, other)
+    }
+  }
+
+  candidates = facts.filter_map(fact => hint_for(house_count, fact, earlier, clues))
+  prove every hint in candidates { facts.has(hint.fact) }
+  prove every hint in candidates { is_sound(hint, house_count, earlier, clues) }
+  prove every fact in facts {
+    if hint_for(house_count, fact, earlier, clues) returns some(other) { candidates.has(other) }
+  }
+
+  least_effort(candidates)
+}
+
+fn least_effort(hints: [Hint]) -> Hint? {
+  claim if result is some(best) {
+    hints.has(best) and every other in hints { is_as_easy(best, other) }
+  } else {
+    hints.is_empty()
+  }
+
+  hints.min_by(hint => (cited(hint.from_clues), cited(hint.from_hints)))
 }
 
 fn hint_for(house_count: HouseCount, fact: Clue, earlier: [Clue?], clues: [Clue?]) -> Hint? {
+  proved require deduce.has_answer(house_count, earlier + clues)
+  proved require is_implied(house_count, clues, fact)
   claim if result is some(hint) {
     hint.fact == fact and is_sound(hint, house_count, earlier, clues)
+  } else {
+    is_implied(house_count, earlier, fact)
   }
 
   if deduce.follows(house_count, earlier, fact) { return none }

@@ -18,6 +18,9 @@ pub type Thing = Int where 0 <= it < thing_count
 pub fn Kind.thing(self, index: Place) -> Thing { Int(self) * max_houses + index }
 
 pub fn Kind.things(self, house_count: HouseCount) -> List<Thing> {
+  claim result.size == house_count
+  claim every index in 0..house_count { result[index] == Int(self) * max_houses + index }
+
   var things = List<Thing>()
   for index in 0..house_count { things.push(@thing(index)) }
   things
@@ -72,17 +75,49 @@ pub fn Kind.partners(self) -> List<Kind> {
 
 // Every way to say that two things of different kinds go together.
 pub fn pairings(house_count: HouseCount) -> List<Clue> {
-  var all = List<Clue>()
-  for kind in subject_kinds {
-    for subject in kind.things(house_count) {
-      for object in kind.partners().flat_map(partner => partner.things(house_count)) {
-        all.push(Clue(subject, :same_house, object))
+  claim every a: Thing {
+    every b: Thing {
+      if is_listed(house_count, a)
+          and is_listed(house_count, b)
+          and kind_of(a).partners().has(kind_of(b)) {
+        result.has(Clue(a, :same_house, b))
       }
     }
   }
 
-  all
+  subjects = things_of(subject_kinds, house_count)
+  subjects.flat_map(subject => pairings_of(subject, house_count))
 }
+
+fn pairings_of(subject: Thing, house_count: HouseCount) -> List<Clue> {
+  claim every b: Thing {
+    if is_listed(house_count, b) and kind_of(subject).partners().has(kind_of(b)) {
+      result.has(Clue(subject, :same_house, b))
+    }
+  }
+
+  things_of(kind_of(subject).partners(), house_count)
+    .map(object => Clue(subject, :same_house, object))
+}
+
+pub fn things_of(kinds: [Kind], house_count: HouseCount) -> List<Thing> {
+  claim every thing: Thing {
+    if is_listed(house_count, thing) and kinds.has(kind_of(thing)) { result.has(thing) }
+  }
+
+  var things = List<Thing>()
+  for at, kind in kinds {
+    invariant every thing: Thing {
+      if is_listed(house_count, thing) and kinds[..at].has(kind_of(thing)) { things.has(thing) }
+    }
+
+    things.append(kind.things(house_count))
+  }
+
+  things
+}
+
+pub spec fn is_listed(house_count: Int, thing: Int) -> Bool { thing % max_houses < house_count }
 
 // The houses stand in their listed order, and no two things of one kind share a house. In a puzzle
 // of four, the unused fifth things all stay in the unused fifth house.
