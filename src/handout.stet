@@ -5,11 +5,16 @@ import ./cast { Cast }
 import ./deduce
 import ./draft
 import ./hints { Hint }
-import ./puzzle { Arrangement, Kind }
+import ./puzzle { Arrangement, Clue, Kind }
 import ./wording { numbered }
 
 pub fn of(state: App) -> Text? {
   claim (result is not none) == (state.review.verdict is :finished(_))
+
+  // The table that's written is of the puzzle's one answer.
+  claim before answer_table(names, answer) {
+    deduce.is_only_answer(names.house_count, state.review.draft.clues(), answer)
+  }
 
   :finished(answer) = state.review.verdict else return none
   names = state.review.draft.cast else panic("a finished puzzle has its lists")
@@ -17,14 +22,13 @@ pub fn of(state: App) -> Text? {
   sources = text.split('\n').list()
   clues = state.review.draft.clues()
   clue_lines = deduce.lines_of(clues)
-  steps =
-    hints.suggest(names.house_count, clues, answer).map(hint => hint_text(names, hint, clue_lines))
+  steps = hints.suggest(names.house_count, clues, answer)
 
   sections: List<Text> = [
     title(state.review.draft, sources),
     introduction(names),
     "CLUES\n{numbered_list(clue_lines.map(line => copy unicode.trim(sources[line])))}",
-    "HINTS\n{numbered_list(steps)}\nThe rest follows by elimination.",
+    "HINTS\n{hint_list(names, steps, clue_lines, answer)}",
     "ANSWER\n{answer_table(names, answer)}",
   ]
   "{sections.join("\n\n")}\n"
@@ -61,12 +65,30 @@ fn numbered_list(items: [Text]) -> Text {
   lines.join("\n")
 }
 
-// Solvers know a clue by its number in the handout, and not by its line in the designer's text.
+fn hint_list(names: Cast, steps: [Hint], clue_lines: [Size], answer: Arrangement) -> Text {
+  // The closing sentence is only true of hints that leave one answer.
+  proved require deduce.is_only_answer(
+    names.house_count,
+    steps.map(hint => some(hint.fact)),
+    answer,
+  )
+
+  "{numbered_list(steps.map(hint => hint_text(names, hint, clue_lines)))}\nThe rest follows by elimination."
+}
+
 fn hint_text(names: Cast, hint: Hint, clue_lines: [Size]) -> Text {
-  clue_numbers = deduce.lines_of(clue_lines.map(line => hint.from_clues[line]))
+  clue_numbers = numbers_of(hint.from_clues, clue_lines)
   hint_numbers = deduce.lines_of(hint.from_hints)
   with_hints = if hint_numbers.is_empty() { "" } else { ", with {numbered("hint", hint_numbers)}" }
   "From {numbered("clue", clue_numbers)}{with_hints}: {wording.fact(names, hint.fact)}"
+}
+
+// Solvers know a clue by its number in the handout, and not by its line in the designer's text.
+fn numbers_of(cited: [Clue?], clue_lines: [Size]) -> List<Size> {
+  claim every number, line in clue_lines { result.has(number) == (cited[line] is not none) }
+  claim every number in result { number < clue_lines.size }
+
+  deduce.lines_of(clue_lines.map(line => cited[line]))
 }
 
 fn answer_table(names: Cast, answer: Arrangement) -> Text {

@@ -59,6 +59,13 @@ fn autosave(path: Path, edit state: State) {
 }
 
 fn export_key(path: Path, edit state: App) {
+  // Nothing is exported but the handout of the text as it stands.
+  claim before io.save(_, contents, _) {
+    handout.of(old state) is some(text) and contents == text.bytes
+  }
+
+  claim never uses files except [io.save]
+
   if not ui.is_pressed(:char('e'), mods: :ctrl, help: "export") { return }
   text = handout.of(state) else {
     state.notice = "Only a finished puzzle can be exported."
