@@ -10,6 +10,8 @@ import ./samples
 const quit = "\x11"
 const save_now = "\x13"
 const export_now = "\x05"
+const undo = "\x1a"
+const help_key = "\x1bOP"
 const leave_full_screen = "\x1b[?1049l"
 
 fn with_puzzle(text: Str, story: fn()) {
@@ -137,6 +139,96 @@ test "whatever fails, the file has the old text or the new" with scenarios {
 
     saved = read_file("elm.txt")
     expect saved == "{samples.lists}Ann owns the cat" or code != 0 and saved == samples.lists
+  })
+}
+
+// A save can fail after its text has reached the file, as when the folder can't be synced.
+fn fail_one_change(after_changes: Int) {
+  main_host().edit_disk(disk => disk.failing_changes = [after_changes])
+}
+
+test "a cut that's undone stays undone, wherever its save failed" with scenarios {
+  with_puzzle(samples.finished, () => {
+    process = open_puzzle()
+    fail_one_change(each(0..10))
+    press(process, "\x1b[A\x0b{save_now}", "Too weak")
+    press(process, undo, "Finished")
+    process.type_text(quit)
+    code = process.wait_for_exit(3s)
+    expect read_file(if code == 0 { "elm.txt" } else { "elm.txt.unsaved-1" }) == samples.finished
+  })
+}
+
+test "saving goes on after a save fails, wherever it failed" with scenarios {
+  with_puzzle(samples.lists, () => {
+    process = open_puzzle()
+    fail_one_change(each(0..10))
+    press(process, "Ann{save_now}", " 5 ? Ann")
+    press(process, " owns the cat", "Settles")
+    _ = tasks.sleep(3s)
+    expect read_file("elm.txt") == "{samples.lists}Ann owns the cat"
+    expect not screen(process).contains("Not saved")
+  })
+}
+
+test "saving goes on after two saves of different texts fail" with scenarios {
+  with_puzzle(samples.lists, () => {
+    process = open_puzzle()
+    for keys in ["Ann", " owns"] {
+      fail_one_change(each(2..7))
+      press(process, "{keys}{save_now}", keys)
+    }
+
+    process.type_text(" the cat{save_now}{quit}")
+    expect process.wait_for_exit(3s) == 0
+    expect read_file("elm.txt") == "{samples.lists}Ann owns the cat"
+  })
+}
+
+test "it saves while the help is open, and quits from there" with scenarios {
+  with_puzzle(samples.lists, () => {
+    process = open_puzzle()
+    press(process, "Ann{help_key}", "Help (Esc")
+    _ = tasks.sleep(1500ms)
+    expect read_file("elm.txt") == "{samples.lists}Ann"
+    process.type_text(quit)
+    expect process.wait_for_exit(3s) == 0
+  })
+}
+
+test "it saves if its terminal is closed" with scenarios {
+  with_puzzle(samples.lists, () => {
+    process = open_puzzle()
+    press(process, "Ann owns the cat", "Settles")
+    process.signal(:hup)
+    expect process.wait_for_exit(10s) == 129
+    expect read_file("elm.txt") == "{samples.lists}Ann owns the cat"
+  })
+}
+
+test "another program's change is kept, however long the warning is ignored" with scenarios {
+  with_puzzle(samples.lists, () => {
+    process = open_puzzle()
+    write_file("elm.txt", "theirs")
+    press(process, "Ann", "something else changed the file")
+    _ = tasks.sleep(5s)
+    process.type_text(quit)
+    expect process.wait_for_exit(3s) == 1 and read_file("elm.txt") == "theirs"
+    expect read_file("elm.txt.unsaved-1") == "{samples.lists}Ann"
+  })
+}
+
+test "two copies that save at the same moment both keep their text" with scenarios {
+  with_puzzle(samples.lists, () => {
+    copies = [open_puzzle(), open_puzzle()]
+    simulate(only: [], () => {
+      copies[0].type_text("Ann{quit}")
+      copies[1].type_text("Bob{quit}")
+      for process in copies { _ = process.wait_for_exit(1m) }
+    })
+
+    kept = [read_file("elm.txt"), read_file("elm.txt.unsaved-1")]
+    expect kept.has("{samples.lists}Ann") and kept.has("{samples.lists}Bob")
   })
 }
 

@@ -14,45 +14,55 @@ const starter = """
 
 const max_lock_wait = 1s
 
-// What the file held when it was last read or written, and the editor's text at that time. They
-// differ if the file is new, or came from Windows.
-pub type Saved { contents: Text?, pub readonly text: Text }
+pub type Saved {
+  // The editor's text when the file was last read or saved.
+  pub readonly text: Text,
+  // What the file was last seen to hold. It isn't that text if the file is new, or from Windows.
+  contents: List<u8>?,
+  // The text of a save that failed, which may still have reached the file.
+  in_doubt: Text? = none,
+}
 
 pub type ChangedElsewhere {}
 
 // A file that's missing isn't created until the text is edited.
 pub fn load(path: Path) -> Saved {
   contents = io.read_text(path) catch io.Error { reason: :missing, .. } {
-    return Saved { contents: none, text: starter }
+    return Saved { text: starter, contents: none }
   }
 
-  Saved { text: contents.trim_prefix("\u{feff}").replace("\r\n", "\n"), contents }
+  text = contents.trim_prefix("\u{feff}").replace("\r\n", "\n")
+  Saved { text, contents: contents.into_bytes() }
 }
 
 // Saves the text if it has been edited, unless that would overwrite someone else's change.
 pub fn Saved.keep_up(edit self, path: Path, text: Str) {
   claim if succeeds { @text == text }
 
-  if text == @text { return }
-  io.update(path, wait: max_lock_wait, found => {
-    if found is some(bytes) and bytes != text.bytes and not @is_of(bytes) {
-      fail ChangedElsewhere {}
-    }
-
-    copy text.bytes
-  })
-
-  self = Saved { contents: text, text }
-}
-
-fn Saved.is_of(self, bytes: [u8]) -> Bool {
-  @contents is some(contents) and contents.bytes == bytes
+  if text != @text or @in_doubt is not none { @write(path, text, overwrites: false) }
 }
 
 // Saves the text, whatever the file holds.
-pub fn Saved.overwrite(edit self, path: Path, text: Str) {
-  io.update(path, wait: max_lock_wait, _ => copy text.bytes)
-  self = Saved { contents: text, text }
+pub fn Saved.overwrite(edit self, path: Path, text: Str) { @write(path, text, overwrites: true) }
+
+fn Saved.write(edit self, path: Path, text: Str, overwrites: Bool) {
+  io.update(path, wait: max_lock_wait, found => {
+    if not overwrites and found is some(bytes) and bytes != text.bytes and not @is_ours(bytes) {
+      fail ChangedElsewhere {}
+    }
+
+    // If the save fails from here on, the file holds one of these two.
+    @contents = found.map(bytes => copy bytes)
+    @in_doubt = text
+    copy text.bytes
+  })
+
+  self = Saved { text, contents: copy text.bytes }
+}
+
+fn Saved.is_ours(self, bytes: [u8]) -> Bool {
+  (@contents is some(contents) and contents == bytes)
+    or (@in_doubt is some(tried) and tried.bytes == bytes)
 }
 
 // Keeps a text that couldn't be saved under a new name beside the file, and returns that name.

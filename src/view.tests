@@ -47,6 +47,10 @@ test "a long text scrolls to keep the caret in view" {
   expect screen_after(text, to_top).contains("line 1.")
 }
 
+test "any text is opened as it is, so that saving it loses nothing" (text: Text) {
+  expect App(text).editor.text() == text
+}
+
 test "any text can be drawn at any size" (text: Text, columns: u8, rows: u8) {
   expect frame_after(text, up, (columns, rows)).rows == rows
 }
