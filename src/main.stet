@@ -16,6 +16,17 @@ data Options { file: cli.File }
 
 Options is cli.Cli { file as "FILE" }
 
+// These are the only ways that a file is touched.
+claim never uses files except [
+  storage.load,
+  Saved.keep_up,
+  Saved.overwrite,
+  storage.rescue,
+  export_key,
+]
+
+claim never uses Saved.overwrite except [autosave]
+
 const save_interval = 1s
 
 // How long the program has to finish after a signal such as SIGTERM.
@@ -49,6 +60,12 @@ fn save(path: Path, edit state: State, overwrites: Bool) {
 }
 
 fn autosave(path: Path, edit state: State) {
+  // Someone else's change is only overwritten at a key press, after a save was refused for it.
+  claim before Saved.overwrite(_, _, _) {
+    last ui.is_pressed returned true
+      and (old state.is_contested or Saved.keep_up failed ChangedElsewhere)
+  }
+
   if ui.every("save", save_interval) { save(path, edit state, overwrites: false) }
 
   // Someone who presses Ctrl-S out of habit hasn't agreed to overwrite anything.
@@ -94,6 +111,14 @@ fn run_on_screen(path: Path, export_path: Path, edit state: State) -> ui.Ending 
 
 // Returns false if the text had to go somewhere other than its file.
 fn save_at_end(path: Path, edit state: State) -> Bool {
+  // The text is always put somewhere.
+  claim if result {
+    any Saved.keep_up(_, to, text) returned _ { to == path and text == old state.app.editor.text() }
+  } else {
+    storage.rescue(_, old state.app.editor.text()) returned _
+      or Console.print(old state.app.editor.text()) called
+  }
+
   text = state.app.editor.text()
   state.saved.keep_up(path, text) catch _ {
     spare = storage.rescue(path, text) catch e {
@@ -110,6 +135,11 @@ fn save_at_end(path: Path, edit state: State) -> Bool {
 }
 
 fn main() -> u8 {
+  // Once there's been a screen, it ends by saving, and exits with 1 if that didn't reach the file.
+  claim after run_on_screen(_, _, _) returned _ { save_at_end called }
+  claim after run_on_screen(_, _, _) failed _ { save_at_end called }
+  claim if save_at_end returned false { result == 1 }
+
   options = cli.read<Options>("clue-workshop") catch e { return cli.report(e) }
   path = options.file.path()
   export_name = options.file.setting().with_extension("export.txt")

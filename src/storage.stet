@@ -27,6 +27,8 @@ pub type ChangedElsewhere {}
 
 // A file that's missing isn't created until the text is edited.
 pub fn load(path: Path) -> Saved {
+  claim never uses files except [files.read]
+
   contents = io.read_text(path) catch io.Error { reason: :missing, .. } {
     return Saved { text: starter, contents: none }
   }
@@ -37,7 +39,14 @@ pub fn load(path: Path) -> Saved {
 
 // Saves the text if it has been edited, unless that would overwrite someone else's change.
 pub fn Saved.keep_up(edit self, path: Path, text: Str) {
-  claim if succeeds { @text == text }
+  claim if succeeds { @text == text and @in_doubt is none }
+
+  // It only skips the write if this text is the one that was last read, or saved for certain.
+  claim if succeeds {
+    io.update(path, _, _, _) returned _ or (old @text == text and old @in_doubt is none)
+  }
+
+  claim if fails { @text == old @text }
 
   if text != @text or @in_doubt is not none { @write(path, text, overwrites: false) }
 }
@@ -67,6 +76,12 @@ fn Saved.is_ours(self, bytes: [u8]) -> Bool {
 
 // Keeps a text that couldn't be saved under a new name beside the file, and returns that name.
 pub fn rescue(path: Path, text: Str) -> Path {
+  // It replaces no file.
+  claim never uses files except [io.save_new]
+  claim if succeeds {
+    any io.save_new(_, contents) returned _ { contents == text.bytes }
+  }
+
   var number = 1
   loop {
     spare: Path = "{path}.unsaved-{number}"
