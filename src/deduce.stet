@@ -140,6 +140,11 @@ pub fn conflict(house_count: HouseCount, clues: [Clue?]) -> List<Clue?> {
     if result[line] is not none { has_answer(house_count, result.with_item_at(line, none)) }
   }
 
+  // There's no conflict among the clues above any line that's kept.
+  claim every line in 0..result.size {
+    if result[line] is not none { has_answer(house_count, clues[..line]) }
+  }
+
   var kept = copy clues
   for line in reverse 0..clues.size {
     // One pass is enough, since a clue that was needed is still needed after others have gone.

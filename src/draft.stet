@@ -29,8 +29,29 @@ pub data Draft { cast: Cast?, lines: List<Line> }
 
 type Heading = title | list(Kind)
 
-pub fn parse(text: Str) -> Draft {
-  sources = text.split('\n').list()
+// A line is only let off being a clue if it's blank, a comment or a heading.
+spec fn is_accounted_for(source: Str, line: Line) -> Bool {
+  match line {
+    :blank => is_blank(source)
+    :title => split_heading(source) is some((:title, _))
+    :list => split_heading(source) is some((:list(_), _))
+    :clue(_) | :unrecognized(_) => true
+  }
+}
+
+pub fn parse(text: Str) -> Draft { parse_lines(text.split('\n').list()) }
+
+fn parse_lines(sources: [Str]) -> Draft {
+  claim result.lines.size == sources.size
+  claim every at, line in result.lines { is_accounted_for(sources[at], line) }
+
+  // Each clue is what the grammar makes of that line, with the names that were listed.
+  claim every at, line in result.lines {
+    if line is :clue(clue) {
+      result.cast is some(names) and Grammar(names).parse(sources[at]) returns read and read == clue
+    }
+  }
+
   var lines = List<Line>(), seen = List<Heading>(), lists = Map<Kind, (Size, List<Text>)>()
   for at, source in sources {
     (heading, rest) = split_heading(source) else {
@@ -67,6 +88,13 @@ pub fn parse(text: Str) -> Draft {
 }
 
 fn read_clues(reader: Grammar, sources: [Str], edit lines: [Line]) {
+  proved require sources.size == lines.size
+  claim every at, line in lines {
+    line == (old lines)[at]
+      or line is :unrecognized(_)
+      or (line is :clue(clue) and reader.parse(sources[at]) returns read and read == clue)
+  }
+
   for at, edit line in lines {
     if line is :unrecognized(:needs_lists) {
       line = Line.clue(reader.parse(sources[at])) catch problem {

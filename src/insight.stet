@@ -22,6 +22,29 @@ pub fn at_line(reviewed: Review, line: Size) -> Insight {
     result.known is none
   }
 
+  // What's highlighted is just what's known now, and didn't follow from the lines above.
+  claim if reviewed.draft.cast is some(names) and result.known is some(facts) {
+    every fact: Clue {
+      result.gained.has(fact)
+        == (facts.has(fact)
+          and not deduce.is_implied(names.house_count, reviewed.draft.clues()[..line], fact))
+    }
+  }
+
+  // A dimmed clue follows from the lines that its note names, which don't include its own.
+  claim if reviewed.marks.get(line) is some(:redundant)
+      and reviewed.draft.cast is some(names)
+      and reviewed.draft.clues()[line] is some(clue) {
+    not result.reasons.has(line) and every arrangement: puzzle.Arrangement {
+      if puzzle.is_proper(names.house_count, arrangement) and every cited in result.reasons {
+        reviewed.draft.lines.get(cited) is some(:clue(reason))
+          and puzzle.is_true(reason, arrangement)
+      } {
+        puzzle.is_true(clue, arrangement)
+      }
+    }
+  }
+
   names = reviewed.draft.cast else return Insight {}
   clues = reviewed.draft.clues()
   known = deduce.known_facts(names.house_count, clues[..line + 1])

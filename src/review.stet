@@ -25,7 +25,10 @@ spec fn is_right(verdict: Verdict, house_count: Int, clues: [Clue?], is_read: Bo
     :conflicting(culprits) => deduce.is_part_of(culprits, clues)
       and not has_answer(house_count, culprits)
       and every line in 0..culprits.size {
-        if culprits[line] is not none { has_answer(house_count, culprits.with_item_at(line, none)) }
+        if culprits[line] is not none {
+          has_answer(house_count, culprits.with_item_at(line, none))
+            and has_answer(house_count, clues[..line])
+        }
       }
     :too_weak(first, second) => first != second
       and is_answer(house_count, clues, first)
@@ -102,6 +105,11 @@ pub fn Review.new(take read: Draft) -> Review {
 }
 
 pub fn Review.lines_marked(self, mark: Mark) -> List<Size> {
+  claim every line in result { line < @marks.size and @marks[line] == mark }
+  claim every line, found in @marks {
+    if found == mark { result.has(line) }
+  }
+
   var lines = List<Size>()
   for line, found in @marks {
     if found == mark { lines.push(line) }
