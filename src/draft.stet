@@ -39,7 +39,11 @@ spec fn is_accounted_for(source: Str, line: Line) -> Bool {
   }
 }
 
-pub fn parse(text: Str) -> Draft { parse_lines(text.split('\n').list()) }
+pub fn parse(text: Str) -> Draft {
+  claim terminates
+
+  parse_lines(text.split('\n').list())
+}
 
 fn parse_lines(sources: [Str]) -> Draft {
   claim result.lines.size == sources.size

@@ -27,6 +27,7 @@ spec fn is_as_easy(hint: Hint, other: Hint) -> Bool {
 // Each hint is a match that the earlier ones don't give away.
 pub fn suggest(house_count: HouseCount, clues: [Clue?], answer: Arrangement) -> List<Hint> {
   proved require is_only_answer(house_count, clues, answer)
+  claim terminates
   claim every at, hint in result {
     is_true(hint.fact, answer)
       and is_sound(hint, house_count, result[..at].map(earlier => some(earlier.fact)), clues)
@@ -39,10 +40,26 @@ pub fn suggest(house_count: HouseCount, clues: [Clue?], answer: Arrangement) -> 
   var hints = List<Hint>()
   while easiest(house_count, matches, hints.map(earlier => some(earlier.fact)), clues)
       is some(hint) {
+    decreases untold(matches, hints)
+
+    prove every earlier in hints { earlier.fact != hint.fact }
+    proof one_more_told(matches, hints, hint)
     hints.push(hint)
   }
 
   hints
+}
+
+spec fn untold(facts: [Clue], hints: [Hint]) -> Int {
+  facts.count(fact => not hints.any(hint => hint.fact == fact))
+}
+
+proof fn one_more_told(facts: [Clue], hints: [Hint], hint: Hint) {
+  require every earlier in hints { earlier.fact != hint.fact }
+  claim untold(facts, hints + [hint]) <= untold(facts, hints)
+  claim if facts.has(hint.fact) { untold(facts, hints + [hint]) < untold(facts, hints) }
+
+  if facts.size > 0 { one_more_told(facts[..facts.size - 1], hints, hint) }
 }
 
 // The pairings that are true of the answer. No other arrangement has them all.

@@ -16,6 +16,7 @@ pub data Insight {
 pub fn Insight.knows(self, fact: Clue) -> Bool { @known is some(facts) and facts.has(fact) }
 
 pub fn at_line(reviewed: Review, line: Size) -> Insight {
+  claim terminates
   claim if reviewed.draft.cast is some(names) {
     result.known == deduce.known_facts(names.house_count, reviewed.draft.clues()[..line + 1])
   } else {

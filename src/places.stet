@@ -20,6 +20,7 @@ pub fn all_but(place: Place) -> Places {
 }
 
 pub fn both(a: Places, b: Places) -> Places {
+  claim result <= a
   claim every place in 0..max_houses { has(result, place) == (has(a, place) and has(b, place)) }
 
   a & b

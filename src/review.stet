@@ -97,6 +97,7 @@ pub type Review {
 
 pub fn Review.new(take read: Draft) -> Review {
   claim result.draft == read
+  claim terminates
 
   verdict = verdict_on(read)
   var marks = List<Mark>()

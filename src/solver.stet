@@ -16,8 +16,16 @@ spec fn allows(board: Board, arrangement: Arrangement) -> Bool {
   every thing in 0..thing_count { places.has(board[thing], arrangement.places[thing]) }
 }
 
+// Crossing out a house clears a bit, so this falls with each step of the search.
+spec fn weight(board: Board) -> Int { board.sum() }
+
+spec fn has_shrunk(board: Board, start: Board) -> Bool {
+  board == start or weight(board) < weight(start)
+}
+
 // Returns the same answer each time it's given the same clues.
 pub fn find(house_count: HouseCount, clues: [Clue?]) -> Arrangement? {
+  claim terminates
   claim if result is some(found) { is_answer(house_count, clues, found) }
   claim if result is none {
     every arrangement: Arrangement { not is_answer(house_count, clues, arrangement) }
@@ -33,6 +41,7 @@ fn search(
   start: Board,
   edit misses: Misses,
 ) -> Arrangement? {
+  decreases weight(start)
   claim if result is some(found) { is_answer(house_count, clues, found) }
   claim if result is none {
     every arrangement: Arrangement {
@@ -61,6 +70,10 @@ fn search(
 }
 
 fn guessed(board: Board, thing: Thing, place: Place) -> Board {
+  claim if places.has(board[thing], place) and places.sole(board[thing]) is none {
+    weight(result) < weight(board)
+  }
+
   claim every arrangement: Arrangement {
     if allows(board, arrangement) and arrangement.places[thing] == place {
       allows(result, arrangement)
@@ -75,6 +88,7 @@ fn guessed(board: Board, thing: Thing, place: Place) -> Board {
 // Prefers things with few houses left, and things that guesses have gone wrong on. Without the
 // second, a conflict among the jobs would be found again for every way to house people and pets.
 fn next_to_guess(board: Board, misses: Misses) -> Thing? {
+  claim if result is some(thing) { places.sole(board[thing]) is none }
   claim if result is none {
     every thing in 0..thing_count { places.sole(board[thing]) is not none }
   }
@@ -108,6 +122,7 @@ fn fresh_board(house_count: HouseCount) -> Board {
 
 // Crosses out all that it can. Returns none if that leaves some thing with no house.
 fn narrowed(house_count: HouseCount, clues: [Clue?], start: Board) -> Board? {
+  claim if result is some(board) { weight(board) <= weight(start) }
   claim every arrangement: Arrangement {
     if is_answer(house_count, clues, arrangement) and allows(start, arrangement) {
       result is some(board) and allows(board, arrangement)
@@ -116,6 +131,8 @@ fn narrowed(house_count: HouseCount, clues: [Clue?], start: Board) -> Board? {
 
   var board = start
   loop {
+    decreases weight(board)
+    invariant weight(board) <= weight(start)
     invariant every arrangement: Arrangement {
       if is_answer(house_count, clues, arrangement) and allows(start, arrangement) {
         allows(board, arrangement)
@@ -124,10 +141,14 @@ fn narrowed(house_count: HouseCount, clues: [Clue?], start: Board) -> Board? {
 
     before = board
     for line in clues {
+      invariant has_shrunk(board, before)
+
       if line is some(clue) { apply_clue(edit board, clue) }
     }
 
     for thing in 0..thing_count {
+      invariant has_shrunk(board, before)
+
       if board[thing] == 0 { return none }
       reserve_house(house_count, edit board, thing)
     }
@@ -146,6 +167,7 @@ table reversed(relation: Relation) -> Relation {
 }
 
 fn apply_clue(edit board: Board, clue: Clue) {
+  claim has_shrunk(board, old board)
   claim every arrangement: Arrangement {
     if is_true(clue, arrangement) and allows(old board, arrangement) { allows(board, arrangement) }
   }
@@ -169,6 +191,7 @@ fn apply_relation(
   is_denied: Bool,
   object: Thing,
 ) {
+  claim has_shrunk(board, old board)
   claim every arrangement: Arrangement {
     if allows(old board, arrangement)
         and puzzle.are_related(arrangement.places[subject], relation, arrangement.places[object])
@@ -182,6 +205,7 @@ fn apply_relation(
 }
 
 fn confine(edit board: Board, thing: Thing, possible: Places) {
+  claim has_shrunk(board, old board)
   claim every arrangement: Arrangement {
     if allows(old board, arrangement) and places.has(possible, arrangement.places[thing]) {
       allows(board, arrangement)
@@ -193,6 +217,7 @@ fn confine(edit board: Board, thing: Thing, possible: Places) {
 
 // Once a thing's house is known, no other of its kind can be there.
 fn reserve_house(house_count: HouseCount, edit board: Board, thing: Thing) {
+  claim has_shrunk(board, old board)
   claim every arrangement: Arrangement {
     if is_proper(house_count, arrangement) and allows(old board, arrangement) {
       allows(board, arrangement)
