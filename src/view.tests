@@ -1,7 +1,11 @@
 // A Session runs the view with no terminal.
 import extra/tui { Frame }
+import ./english
 import ./insight
+import ./model { Idea }
+import ./puzzle { Clue, HouseCount }
 import ./samples
+import ./screen as reading { Screen }
 
 const up = "\x1b[A"
 const page_up = "\x1b[5~"
@@ -176,4 +180,104 @@ test "after any keys, the findings are those of the text as it stands" (steps: L
     expect app.review.verdict == fresh.verdict and app.review.marks == fresh.marks
     expect app.insight == insight.at_line(fresh, app.caret_line())
   }
+}
+
+// The lines of the four lists come before a made-up puzzle's clues.
+const list_lines = 4
+
+fn screen_of(size: HouseCount, lines: [Text], lines_up: Size) -> Screen {
+  Screen(frame_after(lines.join("\n"), up.repeat(lines_up), reading.size), size)
+}
+
+test "the verdict, the marks and the answers on the screen are the model's" (
+  ideas: List<Idea?>,
+  seed: u32,
+  is_completed: Bool,
+  has_nonsense: Bool,
+) {
+  size: HouseCount = each(4, 5)
+  clues = if is_completed {
+    model.finished(size, ideas.first_items(12), seed)
+  } else {
+    model.clues_from(size, ideas.first_items(12), seed, true)
+  }
+
+  var lines = english.write_out(size, clues, seed)
+  if has_nonsense { lines.push("Ann likes jam.") }
+  shown = screen_of(size, lines, 0)
+  answers = model.answers(size, clues, limit: 2)
+  expect shown.verdict().starts_with(match answers.size {
+    0 => "Conflict:"
+    1 if has_nonsense => "Not finished:"
+    1 => "Finished:"
+    else => "Too weak:"
+  })
+
+  if has_nonsense { expect shown.mark(lines.size - 1) == ('?', false) }
+  expect_marks(shown, size, clues, answers.is_empty())
+
+  only = shown.table("The answer")?.arrangement()
+  expect only == if answers.size == 1 and not has_nonsense { answers.first() } else { none }
+  if (shown.table("One answer"), shown.table("Another answer")) is (some(one), some(other)) {
+    expect one.arrangement() != other.arrangement()
+    expect model.fits(clues, one.arrangement()) and model.fits(clues, other.arrangement())
+    expect one.stars_differences_from(other) and other.stars_differences_from(one)
+  } else {
+    expect answers.size < 2
+  }
+}
+
+fn expect_marks(shown: Screen, size: HouseCount, clues: [Clue?], has_conflict: Bool) {
+  var culprits = List<Clue?>()
+  for at, line in clues {
+    mark = shown.mark(list_lines + at)
+    if mark == ('!', false) {
+      culprits.push(line)
+      continue
+    }
+
+    adds_nothing = not has_conflict
+      and line is some(clue)
+      and not model.has_answer(size, [some(clue.opposite())] + clues[..at] + clues[at + 1..])
+    expect mark == if adds_nothing { ('~', true) } else { (' ', false) }
+  }
+
+  expect if has_conflict { not model.has_answer(size, culprits) } else { culprits.is_empty() }
+}
+
+test "each square of the grid says what the model knows by the caret's line" (
+  ideas: List<Idea?>,
+  seed: u32,
+  caret_choice: u8,
+) {
+  size: HouseCount = each(4, 5)
+  made_up = model.clues_from(size, ideas.first_items(12), seed, false) + [none]
+  clues = model.head_start(size, seed) + made_up
+  lines_up = caret_choice % made_up.size
+  caret = clues.size - 1 - lines_up
+  before = model.answers(size, clues[..caret])
+  after = before.filter(answer => model.fits(clues[caret..caret + 1], answer))
+
+  squares = screen_of(size, english.write_out(size, clues, seed), lines_up).squares()
+  expect Set.of(squares.map(square => (square.pairing.subject, square.pairing.object))).size
+    == 6 * size * size
+  for square in squares {
+    expect square.sign == sign_for(square.pairing, after)
+    expect square.is_highlighted == (square.sign != sign_for(square.pairing, before))
+  }
+}
+
+fn sign_for(pairing: Clue, answers: [Arrangement]) -> Char {
+  if answers.all(answer => model.is_so(pairing, answer)) { return '●' }
+  if answers.any(answer => model.is_so(pairing, answer)) { '·' } else { '×' }
+}
+
+test "a list that's wrong is marked, and the note says why" {
+  (line, note) = each(
+    ("Pets: cat, dog", "A list needs four or five names"),
+    ("Pets: a, b, c, d, e", "needs as many names as"),
+    ("Jobs: a, b, c, d", "An earlier line has this heading"),
+  )
+  shown = screen_after("{samples.lists.replace("Pets: cat, dog, fish, parrot", "")}{line}", "")
+  expect shown.contains(" 5 ? {line}") and shown.contains(note) and shown.contains("Not started")
 }

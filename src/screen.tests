@@ -1,0 +1,100 @@
+// Reads a whole screen back as the designer would, so that tests can compare it with the model.
+import extra/tui { Frame, Style }
+import ./english
+import ./puzzle { Arrangement, Clue, Thing }
+
+// This has room for the longest made-up sentence on one row, the whole grid and two answers.
+pub const size = (260, 60)
+const findings_column = 200
+
+data Cell { char: Char, style: Style }
+
+pub type Screen { rows: List<List<Cell>>, house_count: Size }
+
+pub fn Screen.new(frame: Frame, house_count: Size) -> Screen {
+  rows = frame.runs().map(runs => {
+    var cells =
+      runs.flat_map(run => run.text.char_list().map(char => Cell { char, style: run.style }))
+    cells.grow_to(size.0, Cell { char: ' ', style: Style {} })
+    cells
+  })
+
+  Screen { rows, house_count }
+}
+
+fn text_of(cells: [Cell]) -> Text { cells.map(cell => "{cell.char}").join("").trim() }
+
+pub fn Screen.verdict(self) -> Text { text_of(@rows[0]) }
+
+// Returns the sign beside a line that doesn't wrap, and whether its text is dimmed.
+pub fn Screen.mark(self, line: Size) -> (Char, Bool) {
+  row = @rows[line + 1]
+  expect text_of(row[..2]) == "{line + 1}"
+  (row[3].char, row[5].style.dim)
+}
+
+fn Screen.thing_named(self, name: Str) -> Thing {
+  for kind, names in english.plain_lists(@house_count) {
+    if names.find_where(each => each == name) is some(at) { return 5 * kind + at }
+  }
+
+  panic("nothing is called {name}")
+}
+
+fn Screen.findings(self) -> List<List<Cell>> { @rows[1..].map(row => copy row[findings_column..]) }
+
+pub data Square { pairing: Clue, sign: Char, is_highlighted: Bool }
+
+// Finds what each square is about from the names that are drawn beside it and above it.
+pub fn Screen.squares(self) -> List<Square> {
+  rows = @findings()
+  first_rule = rows.find_where(row => row.any(cell => cell.char == '┼')) else return []
+  var squares = List<Square>()
+  for row in rows {
+    label_width = row.find_where(cell => cell.char == '│') else continue
+    for column, cell in row {
+      if cell.char is not '●' | '×' | '·' { continue }
+      subject = @thing_named(text_of(row[..label_width]))
+      object = @thing_named(text_of(rows[1..first_rule].map(above => above[column])))
+      pairing = Clue(subject, :same_house, object)
+      squares.push(Square { pairing, sign: cell.char, is_highlighted: cell.style.reverse })
+    }
+  }
+
+  squares
+}
+
+// A row has a person's house, pet and job, and says whether each is starred.
+pub type Table { rows: List<List<(Thing, Bool)>> }
+
+pub fn Screen.table(self, title: Str) -> Table? {
+  lines = @findings().map(row => text_of(row))
+  top = try lines.find_where(line => line.starts_with("{title} ─"))
+  rows = lines[top + 1..top + 1 + @house_count].map(line => {
+    names = line.replace(" *", "  *").split_text("  ").map(part => part.trim())
+    names
+      .filter(name => not name.is_empty())
+      .map(name => (@thing_named(name.trim_prefix("*")), name.starts_with("*")))
+  })
+
+  Table { rows }
+}
+
+pub fn Table.arrangement(self) -> Arrangement {
+  var found = Arrangement { places: [4; 20] }
+  for row in @rows {
+    for (thing, _) in row { found.places[thing] = row[1].0 - 5 }
+  }
+
+  found
+}
+
+pub fn Table.stars_differences_from(self, other: Table) -> Bool {
+  for at, row in @rows {
+    for column, (thing, is_starred) in row {
+      if is_starred != (thing != other.rows[at][column].0) { return false }
+    }
+  }
+
+  true
+}
