@@ -34,6 +34,16 @@ test "a list that's missing or wrong leaves the clues unread" {
   expect draft.lines[4] == :unrecognized(:needs_lists)
 }
 
+test "a list of four is marked if there are five people" {
+  lines = parse(samples.lists.replace("Dev", "Dev, Eve")).lines
+  expect lines[0] == :list and lines[1..4].all(line => line == :unrecognized(:uneven_list))
+}
+
+test "a sentence that only looks like a heading is marked" {
+  line = each("Title holder: Ann", "The title: Ann", "Title", "Clue: Ann owns the cat")
+  expect parse("{samples.lists}{line}").lines[4] is :unrecognized(:sentence(_))
+}
+
 test "a second list of one kind is marked" {
   expect parse("{samples.lists}Pets: a, b, c, d").lines[4] == :unrecognized(:repeated_heading)
 }

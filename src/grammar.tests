@@ -158,6 +158,20 @@ test "every verb means what it says, with every ending" {
   }
 }
 
+test "there's no verb that the model lacks" {
+  expect verbs.map(verb => copy verb.words.trim()).sorted()
+    == english.verbs.map(verb => verb.words).sorted()
+}
+
+test "no mark but a period is ignored" {
+  reader = reader_of(english.plain_lists(4))
+  for byte in u8(33)..127 {
+    if byte == '.' { continue }
+    expect reader.parse("Ann owns the cat{Char(byte)}") fails SentenceProblem.unknown_object
+    expect reader.parse("{Char(byte)}Ann owns the cat") fails SentenceProblem.unknown_subject
+  }
+}
+
 fn expect_same_reading(reader: Grammar, model: English, words: Str) {
   meanings = model.meanings(words)
   found = some(reader.parse(words)) catch problem {

@@ -10,6 +10,11 @@ test "a puzzle that isn't finished has no handout" {
 
 expect of(App(samples.finished)) is some(text) and text.starts_with("Logic puzzle\n")
 
+test "a title can have a colon in it" {
+  expect of(App("Title: Elm Row: Part 2\n{samples.finished}")) is some(text)
+    and text.starts_with("Elm Row: Part 2\n")
+}
+
 test "a handout has the clues without the comments, then the hints and the answer" {
   expect of(App("Title: Elm Row\n# Too easy?\n{samples.finished}")) == """
     Elm Row

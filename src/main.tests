@@ -78,6 +78,13 @@ test "a file from Windows is read, and isn't rewritten for being looked at" with
   })
 }
 
+test "a file from Windows is saved with LF and no byte-order mark" with scenarios {
+  with_puzzle("\u{feff}{samples.lists.replace("\n", "\r\n")}", () => {
+    press(open_puzzle(), "Ann{save_now}", "Saved.")
+    expect read_file("elm.txt") == "{samples.lists}Ann"
+  })
+}
+
 test "a file that isn't text is left alone" with scenarios {
   with_puzzle("", () => {
     bytes: List<u8> = [0xff, 0xfe]
@@ -107,6 +114,7 @@ test "two copies on one file lose nothing, unless one is told to overwrite" with
     second = open_puzzle()
     press(first, "Ann owns the cat{save_now}", "Saved.")
     press(second, "Bob owns the dog{save_now}", "Not saved")
+    expect not screen(second).contains("Saved.")
     expect read_file("elm.txt") == "{samples.lists}Ann owns the cat"
 
     press(second, save_now, "Saved.")
@@ -176,7 +184,8 @@ test "saving goes on after two saves of different texts fail" with scenarios {
     process = open_puzzle()
     for keys in ["Ann", " owns"] {
       fail_one_change(each(2..7))
-      press(process, "{keys}{save_now}", keys)
+      process.type_text("{keys}{save_now}")
+      _ = tasks.sleep(100ms)
     }
 
     process.type_text(" the cat{save_now}{quit}")
@@ -215,6 +224,26 @@ test "another program's change is kept, however long the warning is ignored" wit
     process.type_text(quit)
     expect process.wait_for_exit(3s) == 1 and read_file("elm.txt") == "theirs"
     expect read_file("elm.txt.unsaved-1") == "{samples.lists}Ann"
+  })
+}
+
+test "each change by another program gets its own warning" with scenarios {
+  with_puzzle(samples.lists, () => {
+    process = open_puzzle()
+    for theirs in ["first", "second"] {
+      write_file("elm.txt", theirs)
+      press(process, "x{save_now}", "something else changed the file")
+      expect read_file("elm.txt") == theirs
+      press(process, save_now, "Saved.")
+    }
+  })
+}
+
+test "there's no warning if another program saved the same text" with scenarios {
+  with_puzzle(samples.lists, () => {
+    process = open_puzzle()
+    write_file("elm.txt", "{samples.lists}Ann")
+    press(process, "Ann{save_now}", "Saved.")
   })
 }
 

@@ -87,6 +87,19 @@ test "a redundant clue is dimmed, and the note says what it follows from" {
   expect screen_after(samples.lists, "Ann is not Bob").contains("true of every")
 }
 
+test "the note names every line that a redundant clue follows from" {
+  clues = "Ann owns the cat\nBob is the pilot\nBob owns the dog\nCara owns the fish\n"
+  expect screen_after("{samples.lists}{clues}", "Dev owns the parrot", (140, 24))
+    .contains("follows from lines 5, 7 and 8.")
+}
+
+test "marks stay beside their lines when the text scrolls" {
+  text = "{samples.finished}{"\n".repeat(60)}Ann is not Bob\nHello\n# Fine"
+  screen = screen_after(text, "")
+  expect screen.contains("72 ~ Ann is not Bob") and screen.contains("73 ? Hello")
+  expect screen.contains("74   # Fine")
+}
+
 test "conflicting clues are marked, and the note names the others" {
   screen = screen_after(samples.finished, "Ann is the pilot")
   expect screen.contains("Conflict: nothing fits lines 5, 9 and 12")
@@ -117,6 +130,8 @@ test "what's known above a conflict is still shown" {
   expect screen_after(samples.finished, "Ann is the pilot")
     .contains("Nothing fits the clues up to line 12")
   expect screen_after(samples.finished, "Ann is the pilot{up}").contains("96 of 96")
+  expect screen_after(samples.finished, "Ann is the pilot\rBob owns the dog")
+    .contains("The clues above already conflict.")
 }
 
 test "a weak puzzle shows two answers, with their differences starred" {
