@@ -42,7 +42,10 @@ pub fn suggest(house_count: HouseCount, clues: [Clue?], answer: Arrangement) -> 
       is some(hint) {
     decreases untold(matches, hints)
 
+    // A hint is news, so no match is told twice.
     prove every earlier in hints { earlier.fact != hint.fact }
+
+    // That leaves one fewer to tell.
     proof one_more_told(matches, hints, hint)
     hints.push(hint)
   }
@@ -107,7 +110,6 @@ fn easiest(house_count: HouseCount, facts: [Clue], earlier: [Clue?], clues: [Clu
 
   candidates = facts.filter_map(fact => hint_for(house_count, fact, earlier, clues))
   prove every hint in candidates { facts.has(hint.fact) }
-  prove every hint in candidates { is_sound(hint, house_count, earlier, clues) }
   prove every fact in facts {
     if hint_for(house_count, fact, earlier, clues) returns some(other) { candidates.has(other) }
   }

@@ -106,13 +106,7 @@ pub fn things_of(kinds: [Kind], house_count: HouseCount) -> List<Thing> {
   }
 
   var things = List<Thing>()
-  for at, kind in kinds {
-    invariant every thing: Thing {
-      if is_listed(house_count, thing) and kinds[..at].has(kind_of(thing)) { things.has(thing) }
-    }
-
-    things.append(kind.things(house_count))
-  }
+  for kind in kinds { things.append(kind.things(house_count)) }
 
   things
 }

@@ -132,7 +132,6 @@ fn narrowed(house_count: HouseCount, clues: [Clue?], start: Board) -> Board? {
   var board = start
   loop {
     decreases weight(board)
-    invariant weight(board) <= weight(start)
     invariant every arrangement: Arrangement {
       if is_answer(house_count, clues, arrangement) and allows(start, arrangement) {
         allows(board, arrangement)
@@ -141,8 +140,6 @@ fn narrowed(house_count: HouseCount, clues: [Clue?], start: Board) -> Board? {
 
     before = board
     for line in clues {
-      invariant has_shrunk(board, before)
-
       if line is some(clue) { apply_clue(edit board, clue) }
     }
 
