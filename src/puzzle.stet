@@ -85,6 +85,17 @@ pub fn pairings(house_count: HouseCount) -> List<Clue> {
     }
   }
 
+  // No square is missing, whatever `partners` says.
+  claim every a: Thing {
+    every b: Thing {
+      if is_listed(house_count, a)
+          and is_listed(house_count, b)
+          and a / max_houses != b / max_houses {
+        result.has(Clue(a, :same_house, b)) or result.has(Clue(b, :same_house, a))
+      }
+    }
+  }
+
   subjects = things_of(subject_kinds, house_count)
   subjects.flat_map(subject => pairings_of(subject, house_count))
 }
