@@ -9,6 +9,8 @@
   nothing is dimmed until the conflict is mended.
 - **Do the houses have an order?** They're taken to stand in a row, as listed from left to right, so
   that clues can speak of neighbors.
+- **May a name start with `#`?** It may, but a line that starts with it is still a comment. So with a
+  person called #1, "#1 owns the cat" is passed over without a mark, and isn't exported.
 
 ## Rules that must always hold
 1. My puzzle is called finished only when exactly one arrangement fits every clue.
@@ -31,6 +33,8 @@
 - One conflict is marked at a time: the one whose last line comes first.
 - The text is saved each second and at the end, and only if it was edited. It's saved with LF line
   endings and no byte-order mark. A file that isn't UTF-8 is refused.
+- A save that fails is tried again each second, even if the edit has since been undone, in case the
+  failed save reached the file.
 - If something else changes the file, saving stops with a warning, and Ctrl-S then overwrites it.
 - If the last save fails, the text goes to FILE.unsaved-1, or the next free number, or failing that
   is printed. The exit code is then 1. Otherwise it's 0 after Ctrl-Q and 130 after Ctrl-C.
