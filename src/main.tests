@@ -239,6 +239,26 @@ test "each change by another program gets its own warning" with scenarios {
   })
 }
 
+test "what was saved isn't lost if another program then puts an older text back" with scenarios {
+  with_puzzle(samples.lists, () => {
+    process = open_puzzle()
+    press(process, "Ann owns the cat{save_now}", "Saved.")
+    write_file("elm.txt", samples.lists)
+    press(process, save_now, "something else changed the file")
+    expect not screen(process).contains("Saved.")
+    process.type_text(quit)
+    expect process.wait_for_exit(3s) == 1 and read_file("elm.txt") == samples.lists
+    expect read_file("elm.txt.unsaved-1") == "{samples.lists}Ann owns the cat"
+  })
+}
+
+test "Ctrl-S makes a new file, even if it wasn't edited" with scenarios {
+  scenarios.run(main, autostart: false, () => {
+    press(open_puzzle(), save_now, "Saved.")
+    expect read_file("elm.txt") is some(text) and text.contains("People:")
+  })
+}
+
 test "there's no warning if another program saved the same text" with scenarios {
   with_puzzle(samples.lists, () => {
     process = open_puzzle()
