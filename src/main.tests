@@ -2,8 +2,8 @@
 import tasks
 import extra/tui
 import server/scenarios {
-  HostProcess, becomes_true, main_host, read_file, read_file_bytes, run_command, start_command,
-  write_file,
+  HostProcess, becomes_true, main_host, read_file, read_file_bytes, remove_file, run_command,
+  start_command, write_file,
 }
 import ./samples
 
@@ -264,6 +264,57 @@ test "there's no warning if another program saved the same text" with scenarios 
     process = open_puzzle()
     write_file("elm.txt", "{samples.lists}Ann")
     press(process, "Ann{save_now}", "Saved.")
+  })
+}
+
+type Happening = types | waits | saves | other_replaces | other_removes
+
+const warning = "something else changed the file"
+
+test "whatever happens to the file, the screen is truthful and no text is lost" with scenarios {
+  happenings = List.filled_by(4, _ => each(Happening.all))
+  with_puzzle(samples.lists, () => {
+    process = open_puzzle()
+    var mine: Text = samples.lists, theirs: Text? = none
+    for at, happening in happenings {
+      match happening {
+        :types => {
+          mine.add("x")
+          process.type_text("x")
+        }
+        :waits => _ = tasks.sleep(1100ms)
+        :saves => {
+          if screen(process).contains(warning) { theirs = none }
+          process.type_text(save_now)
+        }
+        :other_replaces => {
+          write_file("elm.txt", "theirs {at}")
+          theirs = "theirs {at}"
+        }
+        :other_removes => {
+          remove_file("elm.txt")
+          theirs = none
+        }
+      }
+
+      _ = tasks.sleep(70ms)
+      if happening is :saves or (happening is :waits and mine != samples.lists) {
+        expect read_file("elm.txt") == (theirs else mine)
+        expect screen(process).contains(warning) == (theirs is not none)
+      }
+
+      if happening is :saves {
+        expect screen(process).contains("Saved.") == (theirs is none)
+      }
+    }
+
+    process.type_text(quit)
+    code = process.wait_for_exit(3s)
+    if theirs is not none { expect read_file("elm.txt") == theirs }
+    if mine != samples.lists {
+      expect code == if theirs is none { 0 } else { 1 }
+      expect read_file(if theirs is none { "elm.txt" } else { "elm.txt.unsaved-1" }) == mine
+    }
   })
 }
 
