@@ -31,8 +31,9 @@
 - "Or" means at least one of the two, and a denied "or" means neither.
 - While a line is unrecognized, the other clues are still solved and marked.
 - One conflict is marked at a time: the one whose last line comes first.
-- The text is saved each second and at the end, and only if it was edited. It's saved with LF line
-  endings and no byte-order mark. A file that isn't UTF-8 is refused.
+- A file that's only looked at is left alone. After the first edit or Ctrl-S, the file is checked
+  each second and at the end, and saved if it doesn't hold the text, so one that's removed comes back.
+- The text is saved with LF line endings and no byte-order mark. A file that isn't UTF-8 is refused.
 - A save that fails is tried again each second, even if the edit has since been undone, in case the
   failed save reached the file.
 - If something else changes the file, saving stops with a warning, and Ctrl-S then overwrites it.

@@ -28,6 +28,7 @@ claim never uses files except [
 claim never uses Saved.overwrite except [autosave]
 
 const save_interval = 1s
+const saved_notice = "Saved."
 
 // How long the program has to finish after a signal such as SIGTERM.
 const time_to_stop = 5s
@@ -49,6 +50,7 @@ fn save(path: Path, edit state: State, overwrites: Bool) {
   } else {
     state.saved.keep_up(path, text)
   }) catch e {
+    if state.app.notice == saved_notice { state.app.notice.clear() }
     match e {
       ChangedElsewhere(_) => {
         state.app.warning = "Not saved: something else changed the file. Ctrl-S overwrites it."
@@ -70,8 +72,9 @@ fn autosave(path: Path, edit state: State) {
 
   // Someone who presses Ctrl-S out of habit hasn't agreed to overwrite anything.
   if ui.is_pressed(:char('s'), mods: :ctrl) {
+    state.saved.keep()
     save(path, edit state, overwrites: state.is_contested)
-    if state.app.warning.is_empty() { state.app.notice = "Saved." }
+    if state.app.warning.is_empty() { state.app.notice = saved_notice }
   }
 }
 

@@ -78,6 +78,17 @@ test "a file from Windows is read, and isn't rewritten for being looked at" with
   })
 }
 
+test "a file that was only looked at may be changed or removed by anyone" with scenarios {
+  with_puzzle(samples.lists, () => {
+    process = open_puzzle()
+    theirs: Text? = each(some("theirs"), none)
+    if theirs is some(text) { write_file("elm.txt", text) } else { remove_file("elm.txt") }
+    _ = tasks.sleep(3s)
+    process.type_text(quit)
+    expect process.wait_for_exit(3s) == 0 and read_file("elm.txt") == theirs
+  })
+}
+
 test "a file from Windows is saved with LF and no byte-order mark" with scenarios {
   with_puzzle("\u{feff}{samples.lists.replace("\n", "\r\n")}", () => {
     press(open_puzzle(), "Ann{save_now}", "Saved.")

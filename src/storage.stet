@@ -21,6 +21,8 @@ pub type Saved {
   contents: List<u8>?,
   // The text of a save that failed, which may still have reached the file.
   in_doubt: Text? = none,
+  // Whether the file has to go on holding the text. It needn't while it has only been looked at.
+  is_kept: Bool = false,
 }
 
 pub type ChangedElsewhere {}
@@ -37,18 +39,34 @@ pub fn load(path: Path) -> Saved {
   Saved { text, contents: contents.into_bytes() }
 }
 
-// Saves the text if it has been edited, unless that would overwrite someone else's change.
+// From now on the text is kept in the file, even if it hasn't been edited.
+pub fn Saved.keep(edit self) { @is_kept = true }
+
+// Makes sure that the file holds the text, if that has ever been edited or is to be kept. It fails
+// rather than overwrite someone else's change.
 pub fn Saved.keep_up(edit self, path: Path, text: Str) {
   claim if succeeds { @text == text and @in_doubt is none }
 
-  // It only skips the write if this text is the one that was last read, or saved for certain.
+  // It only skips the write if the text has never been saved or edited, or is still in the file.
   claim if succeeds {
-    io.update(path, _, _, _) returned _ or (old @text == text and old @in_doubt is none)
+    (io.update(path, _, _, _) returned _ and @is_kept)
+      or (old @text == text
+        and old @in_doubt is none
+        and (not old @is_kept or Saved.is_in_file(_, path) returned true))
   }
 
+  claim if old @is_kept { @is_kept }
   claim if fails { @text == old @text }
 
-  if text != @text or @in_doubt is not none { @write(path, text, overwrites: false) }
+  if text != @text or @in_doubt is not none or (@is_kept and not @is_in_file(path)) {
+    @write(path, text, overwrites: false)
+  }
+}
+
+// A file that can't be read doesn't count. The save that follows says what's wrong with it.
+fn Saved.is_in_file(self, path: Path) -> Bool {
+  found = io.read(path) catch _ { return false }
+  @contents == found
 }
 
 // Saves the text, whatever the file holds.
@@ -66,7 +84,7 @@ fn Saved.write(edit self, path: Path, text: Str, overwrites: Bool) {
     copy text.bytes
   })
 
-  self = Saved { text, contents: copy text.bytes }
+  self = Saved { text, contents: copy text.bytes, is_kept: true }
 }
 
 fn Saved.is_ours(self, bytes: [u8]) -> Bool {
