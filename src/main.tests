@@ -1,4 +1,5 @@
 // These tests run the real main on a simulated machine, where waiting takes no time.
+import file_details
 import tasks
 import extra/tui
 import server/scenarios {
@@ -354,5 +355,23 @@ test "Ctrl-E exports a puzzle beside its file, once it's finished" with scenario
 
     main_host().edit_disk(disk => disk.free_bytes = 0)
     press(process, export_now, "Not exported")
+  })
+}
+
+test "an export doesn't replace the puzzle, if one of their names is a link" with scenarios {
+  is_puzzle_a_link = each(false, true)
+  file = if is_puzzle_a_link { "elm.export.txt" } else { "elm.txt" }
+  scenarios.run(main, autostart: false, files: [(file, samples.finished)], () => {
+    main_host().edit_disk(disk => with Fs, Disk, FileInfo, FileControl = edit disk {
+      if is_puzzle_a_link {
+        file_details.make_symlink("elm.export.txt", "elm.txt")
+      } else {
+        file_details.make_symlink("elm.txt", "elm.export.txt")
+      }
+    })
+
+    process = open_puzzle()
+    press(process, export_now, "xported")
+    expect read_file(file) == samples.finished and screen(process).contains("Not exported")
   })
 }
