@@ -39,7 +39,7 @@
 - If something else changes the file, saving stops with a warning, and Ctrl-S then overwrites it.
 - If the last save fails, the text goes to FILE.unsaved-1, or the next free number, or failing that
   is printed. The exit code is then 1. Otherwise it's 0 after Ctrl-Q and 130 after Ctrl-C.
-- An export replaces the last one. It has every clue as it was written, even a dimmed one, and no
-  comments.
+- An export replaces the last one, and is refused if a link makes that the puzzle's own file. It has
+  every clue as it was written, even a dimmed one, and no comments.
 - Each hint is the new match that was found to need the fewest clues, and then the fewest earlier
   hints. None of what it cites can be left out, though a shorter argument may exist.

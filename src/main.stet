@@ -78,13 +78,13 @@ fn autosave(path: Path, edit state: State) {
   }
 }
 
-fn export_key(path: Path, edit state: App) {
+fn export_key(path: Path, export_path: Path, edit state: App) {
   // Nothing is exported but the handout of the text as it stands.
   claim before io.save(_, contents, _) {
     handout.of(old state) is some(text) and contents == text.bytes
   }
 
-  claim never uses files except [io.save]
+  claim never uses files except [io.save, io.is_same_file]
 
   if not ui.is_pressed(:char('e'), mods: :ctrl, help: "export") { return }
   text = handout.of(state) else {
@@ -92,8 +92,14 @@ fn export_key(path: Path, edit state: App) {
     return
   }
 
-  state.notice = "Exported to {path.display()}"
-  io.save(path, text) catch e { state.notice = "Not exported: {e}" }
+  state.notice = (if io.is_same_file(path, export_path) {
+    "Not exported: {export_path.display()} is the puzzle's own file."
+  } else {
+    io.save(export_path, text)
+    "Exported to {export_path.display()}"
+  }) catch e {
+    "Not exported: {e}"
+  }
 }
 
 // Takes over the terminal, runs the view until it ends, and then puts the terminal back.
@@ -102,7 +108,7 @@ fn run_on_screen(path: Path, export_path: Path, edit state: State) -> ui.Ending 
     options = ui.Options { uses_mouse: false }
     ui.run(edit state, options, (edit draft, edit provider) => with ui.View = edit provider {
       autosave(path, edit draft)
-      export_key(export_path, edit draft.app)
+      export_key(path, export_path, edit draft.app)
       view.show(edit draft.app)
     })
   })
