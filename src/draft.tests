@@ -44,6 +44,13 @@ test "a sentence that only looks like a heading is marked" {
   expect parse("{samples.lists}{line}").lines[4] is :unrecognized(:sentence(_))
 }
 
+test "a sentence about someone called #1 isn't a comment" {
+  lists = samples.lists.replace("Ann", "#1")
+  expect parse("{lists}#1 owns the cat.").lines[4] == ann_owns_cat
+  expect parse("{lists} #1's pet is the cat.").lines[4] is :unrecognized(_)
+  expect parse("{lists}{each("# #1 owns the cat.", "#2 is too easy", "#")}").lines[4] == :blank
+}
+
 test "a second list of one kind is marked" {
   expect parse("{samples.lists}Pets: a, b, c, d").lines[4] == :unrecognized(:repeated_heading)
 }
