@@ -1,3 +1,5 @@
+import random
+import ./english { English }
 import ./samples
 
 const ann_owns_cat = Line.clue(Clue(0, :same_house, 10))
@@ -49,6 +51,18 @@ test "a sentence about someone called #1 isn't a comment" {
   expect parse("{lists}#1 owns the cat.").lines[4] == ann_owns_cat
   expect parse("{lists} #1's pet is the cat.").lines[4] is :unrecognized(_)
   expect parse("{lists}{each("# #1 owns the cat.", "#2 is too easy", "#")}").lines[4] == :blank
+}
+
+test "whatever sign the names start with, every sentence about them is read" {
+  sign = Char(u8(each(33..127)))
+  if sign == ',' { return }  // It separates names.
+
+  lists = english.plain_lists(5).map(names => names.map(name => "{sign}{name}"))
+  model = English(lists)
+  var rng = random.new(1)
+  sentences = List.filled_by(100, _ => model.any_sentence(edit rng))
+  lines = english.headed(lists) + sentences.map(sentence => sentence.0)
+  expect parse(lines.join("\n")).lines[4..] == sentences.map(sentence => Line.clue(sentence.1))
 }
 
 test "a second list of one kind is marked" {

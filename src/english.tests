@@ -180,15 +180,17 @@ fn English.say(self, edit rng: Rng, clue: Clue) -> Text {
   pick(edit rng, ways)
 }
 
+// The four lines that give the lists.
+pub fn headed(lists: Lists) -> List<Text> {
+  headings = ["People", "Houses", "Pets", "Jobs"]
+  List.filled_by(4, at => "{headings[at]}: {lists[at].join(", ")}")
+}
+
 // A puzzle's lines: its four plain lists, and then a sentence for each clue or a comment for none.
 pub fn write_out(size: Size, clues: [Clue?], seed: u32) -> List<Text> {
   lists = plain_lists(size)
   model = English(lists)
-  var rng = random.new(seed), lines = List<Text>()
-  for at, heading in ["People", "Houses", "Pets", "Jobs"] {
-    lines.push("{heading}: {lists[at].join(", ")}")
-  }
-
+  var rng = random.new(seed), lines = headed(lists)
   for line in clues {
     lines.push(if line is some(clue) { "{model.say(edit rng, clue)}." } else { "# To do" })
   }
