@@ -9,8 +9,6 @@
   nothing is dimmed until the conflict is mended.
 - **Do the houses have an order?** They're taken to stand in a row, as listed from left to right, so
   that clues can speak of neighbors.
-- **May a name start with `#`?** It may, but a line that starts with it is still a comment. So with a
-  person called #1, "#1 owns the cat" is passed over without a mark, and isn't exported.
 
 ## Rules that must always hold
 1. My puzzle is called finished only when exactly one arrangement fits every clue.
@@ -27,6 +25,7 @@
 - Case, spacing and periods don't matter in a clue, and no other word or mark is ignored.
 - A name may be several words, but has no comma. Names in one list must differ, and two lists may
   share one. A sentence that could then mean two things is unrecognized.
+- A line that starts with a listed name is never a comment, even if the name is #1.
 - Each heading may appear once, anywhere in the text. No clue is read until all four lists are right.
 - "Or" means at least one of the two, and a denied "or" means neither.
 - While a line is unrecognized, the other clues are still solved and marked.

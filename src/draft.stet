@@ -100,7 +100,9 @@ fn read_clues(reader: Grammar, sources: [Str], edit lines: [Line]) {
   }
 
   for at, edit line in lines {
-    if line is :unrecognized(:needs_lists) {
+    // A line that starts with a name such as #1 is a sentence, and not a comment.
+    if line is :unrecognized(:needs_lists)
+        or (line is :blank and reader.starts_with_name(sources[at])) {
       line = Line.clue(reader.parse(sources[at])) catch problem {
         Line.unrecognized(:sentence(problem))
       }

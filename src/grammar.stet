@@ -56,12 +56,16 @@ fn forms(affirmed: [Text], denied: [Text], relation: Relation, role: Role) -> Li
     + denied.map(words => Verb { words: " {words} ", relation, role, is_denied: true })
 }
 
-// Every phrase that names something in one cast, by its key.
-pub type Grammar { phrases: Map<Text, List<(Role, Thing)>>, end_houses: (Thing, Thing) }
+// Every name in one cast, and every phrase that names something in it, by their keys.
+pub type Grammar {
+  names: List<Text>,
+  phrases: Map<Text, List<(Role, Thing)>>,
+  end_houses: (Thing, Thing),
+}
 
 pub fn Grammar.new(names: Cast) -> Grammar {
   end_houses = (Kind.house.thing(0), Kind.house.thing(names.house_count - 1))
-  var grammar = Grammar { phrases: Map(), end_houses }
+  var grammar = Grammar { names: [], phrases: Map(), end_houses }
   for kind in Kind.all {
     for thing in kind.things(names.house_count) { grammar.learn(thing, key(names.name(thing))) }
   }
@@ -70,6 +74,7 @@ pub fn Grammar.new(names: Cast) -> Grammar {
 }
 
 fn Grammar.learn(edit self, thing: Thing, name: Str) {
+  @names.push(name)
   with_articles: List<Text> = ["the {name}", "a {name}", "an {name}"]
   match puzzle.kind_of(thing) {
     :person => @add(thing, :someone, [name])
@@ -100,6 +105,11 @@ fn Grammar.named(self, phrase: Str, wanted: Role) -> List<Thing> {
   meanings.filter_map(((role, thing)) => {
     if role == wanted or wanted is :neighbor and role is :someone | :house { thing } else { none }
   })
+}
+
+pub fn Grammar.starts_with_name(self, sentence: Str) -> Bool {
+  words = key(sentence)
+  @names.any(name => words.starts_with(name))
 }
 
 pub fn Grammar.parse(self, sentence: Str) -> Clue {
