@@ -97,6 +97,14 @@ test "a file from Windows is saved with LF and no byte-order mark" with scenario
   })
 }
 
+fn pasted(text: Str) -> Text { "\x1b[200~{text}\x1b[201~" }
+
+test "a clue that's pasted below a comment from a word processor is read" with scenarios {
+  with_puzzle(samples.finished, () => {
+    press(open_puzzle(), pasted("# One more\u{2028}Bob owns the cat."), "Conflict")
+  })
+}
+
 test "a file that isn't text is left alone" with scenarios {
   with_puzzle("", () => {
     bytes: List<u8> = [0xff, 0xfe]
