@@ -105,6 +105,25 @@ test "a clue that's pasted below a comment from a word processor is read" with s
   })
 }
 
+fn row_enders() -> List<Char> {
+  List
+    .filled_by(0x10000, code => Char.of(u32(code)))
+    .filter_map(char => char)
+    .filter(char => tui.wrap([tui.Run { text: "a{char}b", style: tui.Style {} }], 80).size > 1)
+}
+
+test "whatever ends a row on the screen ends a line, however it arrives" with scenarios {
+  ender = each(row_enders())
+  more = "# One more{ender}Bob owns the dog."
+
+  // A control character that's typed is a command.
+  typed = if Int(ender) < 0xa0 { pasted(more) } else { more }
+  (in_file, keys) = each((copy more, Text()), (Text(), pasted(more)), (Text(), typed))
+  with_puzzle("{samples.finished}{in_file}", () => {
+    press(open_puzzle(), keys, "13 ~ Bob owns the dog.")
+  })
+}
+
 test "a file that isn't text is left alone" with scenarios {
   with_puzzle("", () => {
     bytes: List<u8> = [0xff, 0xfe]
