@@ -32,7 +32,8 @@
 - One conflict is marked at a time: the one whose last line comes first.
 - A file that's only looked at is left alone. After the first edit or Ctrl-S, the file is checked
   each second and at the end, and saved if it doesn't hold the text, so one that's removed comes back.
-- The text is saved with LF line endings and no byte-order mark. A file that isn't UTF-8 is refused.
+- Every kind of line break in a file or a paste, even a word processor's, ends a line. The text is
+  saved with LF line endings and no byte-order mark. A file that isn't UTF-8 is refused.
 - A save that fails is tried again each second, even if the edit has since been undone, in case the
   failed save reached the file.
 - If something else changes the file, saving stops with a warning, and Ctrl-S then overwrites it.

@@ -62,7 +62,8 @@ pub fn App.handle(edit self, event: Event) -> Bool {
 // Adds the keys that a whole document needs to those of the library's line editor.
 fn apply(edit editor: Editor, event: Event) -> Bool {
   match event {
-    :key(:enter, :plain) => _ = editor.handle_event(:paste("\n"))
+    :key(:enter | :char('\u{2028}' | '\u{2029}'), :plain) => _ = editor.handle_event(:paste("\n"))
+    :paste(text) => return editor.handle_event(:paste(draft.with_plain_breaks(text)))
     :key(:char('z'), :ctrl) => _ = editor.undo()
     :key(:char('r'), :ctrl) => _ = editor.redo()
     :key(:home, :ctrl) => editor.set_cursor(0)

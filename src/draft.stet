@@ -39,6 +39,16 @@ spec fn is_accounted_for(source: Str, line: Line) -> Bool {
   }
 }
 
+// The screen starts a new row at each of these, which come from other systems and word processors.
+const other_breaks: List<Text> = ["\r\n", "\r", "\u{b}", "\u{c}", "\u{85}", "\u{2028}", "\u{2029}"]
+
+// Only LF ends a line, so any text from outside goes through this first.
+pub fn with_plain_breaks(text: Str) -> Text {
+  var plain: Text = text
+  for other in other_breaks { plain = plain.replace(other, "\n") }
+  plain
+}
+
 pub fn parse(text: Str) -> Draft {
   claim terminates
 

@@ -1,5 +1,6 @@
 // Loads and saves the puzzle's text.
 import io
+import ./draft
 
 const starter = """
   Title: Elm Row
@@ -35,7 +36,7 @@ pub fn load(path: Path) -> Saved {
     return Saved { text: starter, contents: none }
   }
 
-  text = contents.trim_prefix("\u{feff}").replace("\r\n", "\n")
+  text = draft.with_plain_breaks(contents.trim_prefix("\u{feff}"))
   Saved { text, contents: contents.into_bytes() }
 }
 
