@@ -164,6 +164,33 @@ test "a puzzle of five fits a standard screen, and Tab shows its whole grid" {
   expect grid.count("·") == 150 and not grid.contains("Another answer")
 }
 
+// The findings' side of each row, from their first to the last that's drawn.
+fn findings_of(screen: Str) -> List<List<Char>> {
+  rows = screen.lines()[1..].map(line => line.char_list())
+  from = screen.lines()[1].cut_text("Known by").0.char_count()
+  rows.map(row => copy row[min(from, row.size)..])
+}
+
+fn joined(chars: [Char]) -> Text { chars.map(char => "{char}").join("").trim() }
+
+// The rows of the table that has this title.
+fn table_in(screen: Str, title: Str, size: Size) -> List<Text> {
+  rows = findings_of(screen).map(row => joined(row))
+  top = rows.find_where(row => row.starts_with(title)) else panic("there's no such table")
+  copy rows[top + 1..top + 1 + size]
+}
+
+test "two answers don't look the same when their names are cut short" {
+  lists = """
+    People: Annabelle, Robert, Caroline, Devendra
+    Houses: light green, light grey, dark blue, dark brown
+    Pets: golden retriever, golden hamster, tortoise, parrot
+    Jobs: police officer, police chief, bus driver, teacher
+    """
+  screen = screen_after(lists, "")
+  expect table_in(screen, "One answer", 4) != table_in(screen, "Another answer", 4)
+}
+
 test "a puzzle can be drawn at any size" (columns: u8, rows: u8, is_finished: Bool) {
   expect frame_after(if is_finished { samples.finished } else { five }, up, (columns, rows)).rows
     == rows
