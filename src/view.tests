@@ -191,6 +191,29 @@ test "two answers don't look the same when their names are cut short" {
   expect table_in(screen, "One answer", 4) != table_in(screen, "Another answer", 4)
 }
 
+test "no two names in a list look the same anywhere, however long they start alike" {
+  (size, columns, shared_letters) = (each(4, 5), each(80, 120, 200), each(0..30))
+  lists = ["p", "h", "t", "j"].map(letter => {
+    List.filled_by(size, at => "{letter.repeat(shared_letters)}{"vwxyz"[at..at + 1]}")
+  })
+
+  text = english.headed(lists).join("\n")
+  table = table_in(screen_after(text, "", (columns, 24)), "One answer", size)
+  cells = table.map(row => row.replace("*", " ").words().map(cell => copy cell))
+  for kind in 0..4 { expect Set.of(cells.map(row => row[kind])).size == size }
+
+  grid = findings_of(screen_after(text, "\t", (columns, 24)))
+  rule = grid.find_where(row => row.has('┼')) else panic("there's no grid")
+  left = grid[rule].find('┼') else panic("the rule has one")
+  labels = grid.filter(row => row.has('│')).map(row => joined(row[..left]))
+  headings = List.filled_by(3 * size, at => {
+    joined(grid[1..rule].map(row => row.get(left + 1 + 2 * at) else ' '))
+  })
+
+  expect labels.size == 3 * size
+  for names in (labels + headings).chunks(size) { expect Set.of(names).size == size }
+}
+
 test "a puzzle can be drawn at any size" (columns: u8, rows: u8, is_finished: Bool) {
   expect frame_after(if is_finished { samples.finished } else { five }, up, (columns, rows)).rows
     == rows
