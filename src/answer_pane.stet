@@ -23,7 +23,7 @@ pub fn draw(edit frame: Frame, title: Str, names: Cast, answer: Arrangement, oth
       is_different = thing != other.housemate(person, kind)
       style = if is_different { differs } else { Style {} }
       if is_different { frame.put(column - 1, row + 1, "*", style) }
-      frame.put(column, row + 1, tui.truncate(names.name(thing), widths[at]), style)
+      frame.put(column, row + 1, names.short_name(thing, widths[at], tui.truncate), style)
       column += widths[at] + gap
     }
   }

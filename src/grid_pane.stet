@@ -27,7 +27,9 @@ pub fn draw(edit frame: Frame, names: Cast, found: Insight) {
   room = max(frame.columns - Kind.person.partners().size * block_width, 0)
   label_width = min(widest(names, puzzle.subject_kinds) + 1, room)
   for at, thing in columns {
-    draw_heading(edit frame, label_width + 1 + 2 * at, heading_rows, names.name(thing))
+    heading =
+      names.short_name(thing, heading_rows, (name, rows) => unicode.first_graphemes(name, rows))
+    draw_heading(edit frame, label_width + 1 + 2 * at, heading_rows, heading)
   }
 
   for band, kind in puzzle.subject_kinds[..bands] {
@@ -36,7 +38,7 @@ pub fn draw(edit frame: Frame, names: Cast, found: Insight) {
     frame.put(0, top, "{"─".repeat(label_width)}{blocks}", faint)
     for at, subject in kind.things(count) {
       row = top + 1 + at
-      frame.put(0, row, tui.truncate(names.name(subject), label_width), Style {})
+      frame.put(0, row, names.short_name(subject, label_width, tui.truncate), Style {})
       for position, object in things_of(kind.partners(), count) {
         column = label_width + 2 * position
         if position % count == 0 { frame.put(column, row, "│", faint) }
@@ -50,7 +52,7 @@ pub fn draw(edit frame: Frame, names: Cast, found: Insight) {
 fn widest(names: Cast, kinds: [Kind]) -> Int { kinds.map(kind => names.widest(kind)).max() else 0 }
 
 fn draw_heading(edit frame: Frame, column: Int, rows: Int, name: Str) {
-  letters = unicode.graphemes(unicode.first_graphemes(name, rows)).list()
+  letters = unicode.graphemes(name).list()
   for at, letter in letters {
     frame.put(column, rows - letters.size + at, letter, Style {})
   }

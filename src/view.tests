@@ -189,6 +189,7 @@ test "two answers don't look the same when their names are cut short" {
     """
   screen = screen_after(lists, "")
   expect table_in(screen, "One answer", 4) != table_in(screen, "Another answer", 4)
+  expect screen.contains("Robert   *light …2 *golden…2 *police…2")
 }
 
 test "no two names in a list look the same anywhere, however long they start alike" {
