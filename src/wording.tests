@@ -20,6 +20,22 @@ test "a house is worded to suit its name" {
     == "The cat owner does not live in the lighthouse."
 }
 
+test "a name that has its own article gets no other" {
+  lists = """
+    People: Ann, Bob, Cara, Dev
+    Houses: The Oaks, the red house, Theatre, Annex
+    Pets: a cat, an owl, ant, dog
+    Jobs: the baker, an artist, actor, vet
+    """
+  names = draft.parse(lists).cast else panic("a list is wrong")
+  expect fact(names, Clue(0, :same_house, 5)) == "Ann lives in The Oaks."
+  expect fact(names, Clue(15, :same_house, 10)) == "The baker owns a cat."
+  expect fact(names, Clue(11, :same_house, 6)) == "The owner of an owl lives in the red house."
+  expect fact(names, Clue(16, :same_house, 12)) == "An artist owns the ant."
+  expect fact(names, Clue(17, :same_house, 7)) == "The actor lives in the Theatre house."
+  expect Grammar(names).parse("Ann is the baker.") == Clue(0, :same_house, 15)
+}
+
 test "every fact reads back as itself" {
   names = cast_with_houses(odd_houses)
   reader = Grammar(names)
