@@ -1,4 +1,5 @@
 import ./draft
+import ./english
 import ./grammar { Grammar }
 import ./samples
 
@@ -41,5 +42,24 @@ test "every fact reads back as itself" {
   reader = Grammar(names)
   for pairing in puzzle.pairings(4) {
     for clue in [pairing, pairing.opposite()] { expect reader.parse(fact(names, clue)) == clue }
+  }
+}
+
+const articles: List<Text> = ["the", "a", "an"]
+
+test "however the names are listed, a fact has no two articles in a row, and reads back" {
+  before = each("", "the ", "The ", "THE ", "a ", "A ", "an ", "An ", "the", "an")
+  after = each("", " house")
+  lists = english.plain_lists(5).map(names => names.map(name => "{before}{name}{after}"))
+  names = Cast.of(lists) else panic("a list is wrong")
+  reader = Grammar(names)
+  for pairing in puzzle.pairings(5) {
+    said = fact(names, pairing)
+    words = said.lower_ascii().words().map(word => copy word)
+    for at in 1..words.size {
+      expect not (articles.has(words[at - 1]) and articles.has(words[at]))
+    }
+
+    expect reader.parse(said) == pairing
   }
 }
