@@ -25,6 +25,7 @@
 - Case, spacing and periods don't matter in a clue, and no other word or mark is ignored.
 - A name may be several words, but has no comma. Names in one list must differ, and two lists may
   share one. A sentence that could then mean two things is unrecognized.
+- A name that has its own article, such as The Oaks or a cat, needs no other in a clue or a hint.
 - A line that starts with a listed name is never a comment, even if the name is #1.
 - Each heading may appear once, anywhere in the text. No clue is read until all four lists are right.
 - "Or" means at least one of the two, and a denied "or" means neither.

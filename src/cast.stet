@@ -51,6 +51,11 @@ pub fn key(words: Str) -> Text {
   unicode.words(plain).join(" ")
 }
 
+// Whether a name comes with its own article, as "The Oaks" and "a cat" do.
+pub fn has_article(name: Str) -> Bool {
+  ["the ", "a ", "an "].any(article => name.lower_ascii().starts_with(article))
+}
+
 // Reads what follows a heading, such as "cat, dog, fish, and guinea pig."
 pub fn parse_list(text: Str) -> List<Text> {
   var names = List<Text>()

@@ -74,6 +74,7 @@ pub fn English.new(lists: Lists) -> English {
   houses = fill(listed(lists, 1), ["_", "the _", "_ house", "the _ house", "house _"])
   someone = listed(lists, 0)
     + fill(listed(lists, 3), ["the _", "a _", "an _"])
+    + listed(lists, 3).filter(job => job.words.cut(' ') is ("the" | "a" | "an", some(_)))
     + fill(pets, ["_ owner", "the owner of _", "the person who owns _"])
     + fill(houses, ["the person in _", "the owner of _"])
   English { size: lists[0].size, someone, pets, houses }

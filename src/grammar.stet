@@ -78,6 +78,7 @@ fn Grammar.learn(edit self, thing: Thing, name: Str) {
   with_articles: List<Text> = ["the {name}", "a {name}", "an {name}"]
   match puzzle.kind_of(thing) {
     :person => @add(thing, :someone, [name])
+    :job if cast.has_article(name) => @add(thing, :someone, with_articles + [name])
     :job => @add(thing, :someone, with_articles)
     :pet => for pet in with_articles + [name] {
       @add(thing, :pet, [pet])

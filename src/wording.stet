@@ -14,7 +14,8 @@ pub fn fact(names: Cast, clue: Clue) -> Text {
 
   subject = match puzzle.kind_of(clue.subject) {
     :person => "{names.name(clue.subject)}"
-    :job => "The {names.name(clue.subject)}"
+    :job => capitalized(object(names, clue.subject))
+    :pet if cast.has_article(names.name(clue.subject)) => "The owner of {names.name(clue.subject)}"
     :pet => "The {names.name(clue.subject)} owner"
     :house => "The person in {object(names, clue.subject)}"
   }
@@ -22,10 +23,14 @@ pub fn fact(names: Cast, clue: Clue) -> Text {
   "{subject} {if clue.is_denied { denied } else { affirmed }} {object(names, clue.object)}."
 }
 
+// The phrase starts with an article.
+fn capitalized(phrase: Str) -> Text { "{phrase[..1].upper_ascii()}{phrase[1..]}" }
+
 fn object(names: Cast, thing: Thing) -> Text {
   name = names.name(thing)
   match puzzle.kind_of(thing) {
     :person => name
+    :house | :pet | :job if cast.has_article(name) => name
     :house if name.to_int() is not none => "house {name}"
     :house if not name.lower_ascii().ends_with("house") => "the {name} house"
     :house | :pet | :job => "the {name}"
