@@ -9,6 +9,15 @@
   nothing is dimmed until the conflict is mended.
 - **Do the houses have an order?** They're taken to stand in a row, as listed from left to right, so
   that clues can speak of neighbors.
+- **Does "and" without a comma separate two names?** It doesn't, so "black and white" is one house.
+  But if all four lists end like "Ann, Bob, Cara, Dev and Eve", that's read as a puzzle of four, with
+  no mark, and can be called finished. The alternative is to split there, or to mark such a list.
+- **Should the export say that "or" allows both?** It doesn't say. A solver who takes "Ann is either
+  the cat owner or the teacher" to mean two people can rule out the true answer.
+- **May an export replace a file that isn't its own last export?** It does, without asking. Changes
+  made by hand to elm.export.txt are lost, and the puzzles elm.1 and elm.2 share that one name.
+- **Should cuts in a row add up?** They don't, and Ctrl-Y pastes only the last. So Ctrl-K twice, for a
+  clue and its line break, leaves the clue to be got back by Ctrl-Z.
 
 ## Rules that must always hold
 1. My puzzle is called finished only when exactly one arrangement fits every clue.
