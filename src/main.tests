@@ -311,6 +311,7 @@ type Happening = types | waits | saves | other_replaces | other_removes
 const warning = "something else changed the file"
 
 test "whatever happens to the file, the screen is truthful and no text is lost" with scenarios {
+  set_time_limit(120s)
   happenings = List.filled_by(4, _ => each(Happening.all))
   with_puzzle(samples.lists, () => {
     process = open_puzzle()
