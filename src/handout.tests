@@ -119,10 +119,8 @@ test "someone with only the handout can follow its hints to its answer" (
   }
 }
 
-const harbor: [u8] = embed "../examples/harbor.txt"
-
 test "the example of five is exported with all twelve of its hints" {
-  text = of(App(harbor.utf8_lossy())) else panic("it isn't finished")
+  text = of(App(samples.harbor())) else panic("it isn't finished")
   expect text.starts_with("Harbor Lane\n\nFive people live in a row")
   expect text.cut_text("\nHINTS\n").1 == """
      1. From clue 9: The baker owns the dog.

@@ -12,6 +12,9 @@ const quit = "\x11"
 const save_now = "\x13"
 const export_now = "\x05"
 const undo = "\x1a"
+const left = "\x1b[D"
+const to_top = "\x1b[1;5H"
+const to_line_end = "\x1b[F"
 const help_key = "\x1bOP"
 const leave_full_screen = "\x1b[?1049l"
 
@@ -31,8 +34,8 @@ fn press(process: HostProcess, keys: Str, expected: Str) {
   expect becomes_true(3s, () => screen(process).contains(expected))
 }
 
-fn open_puzzle() -> HostProcess {
-  process = start_command("elm.txt", has_terminal: true)
+fn open_puzzle(file: Str = "elm.txt") -> HostProcess {
+  process = start_command(file, has_terminal: true)
   press(process, "", "Known by line")
   process
 }
@@ -402,4 +405,69 @@ test "an export doesn't replace the puzzle, if one of their names is a link" wit
     press(process, export_now, "xported")
     expect read_file(file) == samples.finished and screen(process).contains("Not exported")
   })
+}
+
+const exported = "Exported to elm.export.txt"
+const has_other_text = "Not exported: the export file has other text. Ctrl-E again replaces it."
+
+// Types the keys, and returns the note below the text, as one line.
+fn note_after(process: HostProcess, keys: Str) -> Text {
+  process.type_text(keys)
+  _ = tasks.sleep(70ms)
+  rows = screen(process).lines().map(row => row.char_list())
+  rule = rows.find_where(row => row.first() == '─') else panic("there's no note")
+  cells = rows[rule + 1..rule + 4].flat_map(row => row.first_items(40) + [' '])
+  cells.map(char => "{char}").join("").words().list().join(" ")
+}
+
+fn close(process: HostProcess) {
+  process.type_text(quit)
+  expect process.wait_for_exit(3s) == 0
+}
+
+test "an export is written at once if there's none, or it's this run's, or the same"
+    with scenarios {
+  with_puzzle(samples.harbor(), () => {
+    process = open_puzzle()
+    expect note_after(process, export_now) == exported
+    expect note_after(process, "{to_top}{to_line_end}\x7f\x7f\x7f\x7fWay{export_now}") == exported
+    expect read_file("elm.export.txt") is some(text) and text.starts_with("Harbor Way\n")
+    close(process)
+    expect note_after(open_puzzle(), export_now) == exported
+  })
+}
+
+test "what was added to an export by hand is only replaced by a second Ctrl-E" with scenarios {
+  with_puzzle(samples.harbor(), () => {
+    process = open_puzzle()
+    expect note_after(process, export_now) == exported
+    plain = read_file("elm.export.txt") else panic("there's no export")
+    write_file("elm.export.txt", "{plain}Thanks for playing.")
+    for keys in ["", left] {
+      expect note_after(process, "{keys}{export_now}") == has_other_text
+      expect read_file("elm.export.txt") == "{plain}Thanks for playing."
+    }
+
+    expect note_after(process, export_now) == exported and read_file("elm.export.txt") == plain
+  })
+}
+
+fn titled(title: Str) -> Text { "Title: {title}\n{samples.finished}" }
+
+test "one Ctrl-E in elm.2 leaves the export of elm.1" with scenarios {
+  scenarios.run(
+    main,
+    autostart: false,
+    files: [("elm.1", titled("One")), ("elm.2", titled("Two"))],
+    () => {
+      for (file, note) in [("elm.1", exported), ("elm.2", has_other_text)] {
+        process = open_puzzle(file)
+        expect note_after(process, export_now) == note
+        expect read_file("elm.export.txt") == handout.of(App(titled("One")))
+        close(process)
+      }
+
+      expect read_file("elm.export.txt") == handout.of(App(titled("One")))
+    },
+  )
 }

@@ -23,3 +23,8 @@ pub const clues = """
   """
 
 pub const finished = "{lists}{clues}"
+
+const harbor_bytes: [u8] = embed "../examples/harbor.txt"
+
+// A finished puzzle of five, whose clues are on lines 7 to 16.
+pub fn harbor() -> Text { harbor_bytes.utf8_lossy() }
