@@ -404,6 +404,11 @@ test "an export doesn't replace the puzzle, if one of their names is a link" wit
     process = open_puzzle()
     press(process, export_now, "xported")
     expect read_file(file) == samples.finished and screen(process).contains("Not exported")
+    for _ in 0..3 {
+      expect note_after(process, export_now).ends_with("the puzzle's own file.")
+    }
+
+    expect read_file(file) == samples.finished
   })
 }
 
@@ -470,4 +475,150 @@ test "one Ctrl-E in elm.2 leaves the export of elm.1" with scenarios {
       expect read_file("elm.export.txt") == handout.of(App(titled("One")))
     },
   )
+}
+
+// These leave the text as it is. Some go to the editor, some to the screen, and some to nothing.
+const interruptions: List<Text> = [
+  "\x1b[C{left}",
+  "\t",
+  save_now,
+  "{help_key}{help_key}",
+  "\x0c",      // Ctrl-L
+  "\x07",      // Ctrl-G
+  "\x1b[15~",  // F5
+  "\x12",      // Ctrl-R, with nothing to redo
+  pasted(""),
+]
+
+type Move = exports | retitles | moves | other_adds | other_restores | other_removes | reopens
+
+test "whatever happens, an export replaces other text only when it's asked twice" (
+  moves: List<(Move, Bool)>,
+) with scenarios {
+  handouts = ["A", "AB"].map(title => handout.of(App(titled(title))))
+  with_puzzle(titled("A"), () => {
+    var process = open_puzzle(), version = 0, is_told = false
+    var held: Text? = none, ours: Text? = none
+    for (move, then_exports) in moves.first_items(10) {
+      match move {
+        :exports => {}
+        :retitles => {
+          process.type_text("{to_top}{to_line_end}{if version == 0 { "B" } else { "\x7f" }}")
+          version = 1 - version
+        }
+        :moves => process.type_text(left)
+        :other_adds => held = "{held else ""}Thanks."
+        :other_restores => held = handouts[0]
+        :other_removes => held = none
+        :reopens => {
+          close(process)
+          (process, ours) = (open_puzzle(), none)
+        }
+      }
+
+      if move is :retitles | :moves | :reopens { is_told = false }
+      if move is :other_adds | :other_restores | :other_removes {
+        if held is some(text) {
+          write_file("elm.export.txt", text)
+        } else {
+          remove_file("elm.export.txt")
+        }
+      }
+
+      if then_exports or move is :exports {
+        is_told = not (is_told or held is none or held == ours or held == handouts[version])
+        if not is_told { (held, ours) = (handouts[version], handouts[version]) }
+        expect note_after(process, export_now) == if is_told { has_other_text } else { exported }
+      }
+
+      expect read_file("elm.export.txt") == held
+    }
+  })
+}
+
+test "any key or paste withdraws the offer to replace an export, but waiting doesn't"
+    with scenarios {
+  between = each(interruptions)
+  with_puzzle(samples.finished, () => {
+    write_file("elm.export.txt", "theirs")
+    process = open_puzzle()
+    expect note_after(process, export_now) == has_other_text
+    expect note_after(process, between) != has_other_text
+    expect note_after(process, export_now) == has_other_text
+    _ = tasks.sleep(3s)
+    expect read_file("elm.export.txt") == "theirs"
+    expect note_after(process, export_now) == exported
+  })
+}
+
+test "an export file that's empty, or isn't text, or can't be read, has other text" with scenarios {
+  with_puzzle(samples.finished, () => {
+    kind = each("empty", "binary", "write-only", "folder", "loop")
+    match kind {
+      "empty" => write_file("elm.export.txt", "")
+      "binary" => write_file("elm.export.txt", [0xff])
+      "write-only" => write_file("elm.export.txt", "theirs")
+      "folder" => write_file("elm.export.txt/notes", "theirs")
+      else => {}
+    }
+
+    main_host().edit_disk(disk => with Fs, Disk, FileInfo, FileControl = edit disk {
+      if kind == "write-only" { file_details.chmod("elm.export.txt", 0o200) }
+      if kind == "loop" {
+        file_details.make_symlink("elm.export.txt", "elm.export.txt")
+      }
+    })
+
+    process = open_puzzle()
+    expect note_after(process, export_now) == has_other_text
+    second = note_after(process, export_now)
+    if kind is "folder" | "loop" {
+      expect second.starts_with("Not exported: \"elm.export.txt\"")
+    } else {
+      expect second == exported
+    }
+  })
+}
+
+test "of two puzzles that are exported to one name at once, only one is written" with scenarios {
+  scenarios.run(
+    main,
+    autostart: false,
+    files: [("elm.1", titled("One")), ("elm.2", titled("Two"))],
+    () => {
+      copies = [open_puzzle("elm.1"), open_puzzle("elm.2")]
+      simulate(only: [], () => {
+        for process in copies { process.type_text(export_now) }
+        _ = tasks.sleep(3s)
+      })
+
+      notes = copies.map(process => note_after(process, ""))
+      expect notes.sorted() == [exported, has_other_text]
+      expect read_file("elm.export.txt")
+        == handout.of(App(titled(if notes[0] == exported { "One" } else { "Two" })))
+    },
+  )
+}
+
+test "whatever fails, one Ctrl-E leaves other text alone" with scenarios {
+  with_puzzle(samples.finished, () => {
+    write_file("elm.export.txt", "theirs")
+    process = open_puzzle()
+    main_host().edit_disk(disk => disk.failing_calls = [each(0..12)])
+    note = note_after(process, export_now)
+    expect note == has_other_text or note.starts_with("Not exported: \"elm.txt\"")
+    expect read_file("elm.export.txt") == "theirs"
+  })
+}
+
+test "an unfinished puzzle isn't exported, however often it's asked" with scenarios {
+  with_puzzle(samples.lists, () => {
+    write_file("elm.export.txt", "theirs")
+    process = open_puzzle()
+    for _ in 0..3 {
+      expect note_after(process, export_now) == "Only a finished puzzle can be exported."
+    }
+
+    expect read_file("elm.export.txt") == "theirs"
+  })
 }
