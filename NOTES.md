@@ -14,8 +14,6 @@
   no mark, and can be called finished. The alternative is to split there, or to mark such a list.
 - **Should the export say that "or" allows both?** It doesn't say. A solver who takes "Ann is either
   the cat owner or the teacher" to mean two people can rule out the true answer.
-- **May an export replace a file that isn't its own last export?** It does, without asking. Changes
-  made by hand to elm.export.txt are lost, and the puzzles elm.1 and elm.2 share that one name.
 - **Should cuts in a row add up?** They don't, and Ctrl-Y pastes only the last. So Ctrl-K twice, for a
   clue and its line break, leaves the clue to be got back by Ctrl-Z.
 
@@ -29,6 +27,8 @@
 6. Only a finished puzzle is exported, with its true answer, and every hint follows from what it
    cites.
 7. What I typed is never lost unless I say so.
+8. An export never destroys text that this run didn't export, unless I've been told and have pressed
+   Ctrl-E again.
 
 ## Other rules
 - Case, spacing and periods don't matter in a clue, and no other word or mark is ignored.
@@ -49,7 +49,9 @@
 - If something else changes the file, saving stops with a warning, and Ctrl-S then overwrites it.
 - If the last save fails, the text goes to FILE.unsaved-1, or the next free number, or failing that
   is printed. The exit code is then 1. Otherwise it's 0 after Ctrl-Q and 130 after Ctrl-C.
-- An export replaces the last one, and is refused if a link makes that the puzzle's own file. It has
-  every clue as it was written, even a dimmed one, and no comments.
+- An export is refused if a link makes its file the puzzle's own, however often Ctrl-E is pressed.
+- The offer to replace an export's file stands for as long as it's on the screen, even if the file
+  changes again. Any other key or paste takes it away, and so does a second Ctrl-E that fails.
+- An export has every clue as it was written, even a dimmed one, and no comments.
 - Each hint is the new match that was found to need the fewest clues, and then the fewest earlier
   hints. None of what it cites can be left out, though a shorter argument may exist.

@@ -7,6 +7,7 @@ import screen_io { ScreenIo }
 import terminal
 import extra/term_ui as ui
 import ./app { App }
+import ./exporter { Exporter, Refusal }
 import ./handout
 import ./storage { ChangedElsewhere, Saved }
 import ./view
@@ -29,6 +30,7 @@ claim never uses Saved.overwrite except [autosave]
 
 const save_interval = 1s
 const saved_notice = "Saved."
+const other_text_notice = "Not exported: the export file has other text. Ctrl-E again replaces it."
 
 // How long the program has to finish after a signal such as SIGTERM.
 const time_to_stop = 5s
@@ -36,6 +38,7 @@ const time_to_stop = 5s
 type State {
   app: App,
   saved: Saved,
+  exporter: Exporter = Exporter(),
   // Whether the screen is saying that something else changed the file.
   is_contested: Bool = false,
 }
@@ -78,28 +81,46 @@ fn autosave(path: Path, edit state: State) {
   }
 }
 
-fn export_key(path: Path, export_path: Path, edit state: App) {
+fn export_key(path: Path, export_path: Path, edit state: State) {
   // Nothing is exported but the handout of the text as it stands.
-  claim before io.save(_, contents, _) {
-    handout.of(old state) is some(text) and contents == text.bytes
+  claim before Exporter.write(_, puzzle, to, text, _) {
+    handout.of(old state.app) == text and puzzle == path and to == export_path
   }
 
-  claim never uses files except [io.save, io.is_same_file]
+  // Other text is only replaced at a key press, while the screen is offering that.
+  claim before Exporter.write(_, _, _, _, replaces) {
+    last ui.is_pressed returned true and if replaces { old state.app.notice == other_text_notice }
+  }
+
+  claim never uses files except [Exporter.write]
 
   if not ui.is_pressed(:char('e'), mods: :ctrl, help: "export") { return }
-  text = handout.of(state) else {
-    state.notice = "Only a finished puzzle can be exported."
+  text = handout.of(state.app) else {
+    state.app.notice = "Only a finished puzzle can be exported."
     return
   }
 
-  state.notice = (if io.is_same_file(path, export_path) {
-    "Not exported: {export_path.display()} is the puzzle's own file."
-  } else {
-    io.save(export_path, text)
+  state.app.notice = {
+    state.exporter.write(path, export_path, text, replaces: state.app.notice == other_text_notice)
     "Exported to {export_path.display()}"
-  }) catch e {
-    "Not exported: {e}"
+  } catch e {
+    match e {
+      Refusal(:own_file) => "Not exported: {export_path.display()} is the puzzle's own file."
+      Refusal(:other_text) => other_text_notice
+      io.Error(problem) => "Not exported: {problem}"
+    }
   }
+}
+
+// The offer to replace an export only stands until the next key or paste, wherever that goes.
+fn withdraw_offer(edit app: App) {
+  ui.intercept_keys(event => {
+    if app.notice == other_text_notice and event is not :key(:char('e'), :ctrl) {
+      app.notice.clear()
+    }
+
+    false
+  })
 }
 
 // Takes over the terminal, runs the view until it ends, and then puts the terminal back.
@@ -108,7 +129,8 @@ fn run_on_screen(path: Path, export_path: Path, edit state: State) -> ui.Ending 
     options = ui.Options { uses_mouse: false }
     ui.run(edit state, options, (edit draft, edit provider) => with ui.View = edit provider {
       autosave(path, edit draft)
-      export_key(path, export_path, edit draft.app)
+      withdraw_offer(edit draft.app)
+      export_key(path, export_path, edit draft)
       view.show(edit draft.app)
     })
   })
