@@ -347,3 +347,34 @@ test "a list that's wrong is marked, and the note says why" {
   shown = screen_after("{samples.lists.replace("Pets: cat, dog, fish, parrot", "")}{line}", "")
   expect shown.contains(" 5 ? {line}") and shown.contains(note) and shown.contains("Not started")
 }
+
+test "lists that end like \"Dev and Eve\" make a puzzle of five" {
+  text = """
+    People: Ann, Bob, Cara, Dev and Eve
+    Houses: red, green, blue, white and yellow
+    Pets: cat, dog, fish, owl and rabbit
+    Jobs: baker, doctor, pilot, vet and teacher
+    Ann lives in the red house.
+    Ann owns the cat.
+    Ann is the baker.
+    Bob lives in the green house.
+    Bob owns the dog.
+    Bob is the doctor.
+    Cara lives in the blue house.
+    Cara owns the fish.
+    Cara is the pilot.
+    """
+  expect screen_after(text, "").lines()[0].trim() == "Too weak: more than one answer fits"
+
+  shown = screen_after(text, "\rDev lives in the white house.\rDev owns the owl.\rDev is the vet.")
+  expect shown.contains("Finished")
+  expect table_in(shown, "The answer", 5)[4].words().list()
+    == ["Eve", "yellow", "rabbit", "teacher"]
+}
+
+test "a list that could be split at either \"and\" is marked, and the note asks for a comma" {
+  line = "Houses: red, green, black and white and blue"
+  shown = screen_after("{samples.lists.replace("Houses: red, green, blue, white", "")}{line}", "")
+  expect shown.contains(" 5 ? Houses:") and shown.contains("Not started")
+  expect shown.contains("a comma before the last name")
+}
