@@ -260,6 +260,7 @@ test "the verdict, the marks and the answers on the screen are the model's" (
   seed: u32,
   is_completed: Bool,
   has_nonsense: Bool,
+  joint_choice: u8,
 ) {
   size: HouseCount = each(4, 5)
   clues = if is_completed {
@@ -269,6 +270,11 @@ test "the verdict, the marks and the answers on the screen are the model's" (
   }
 
   var lines = english.write_out(size, clues, seed)
+  for edit line in lines[..list_lines] {
+    (others, some(last)) = line.cut_last(',') else panic("a list has commas")
+    line = "{others}{[",", ", and", " and"][joint_choice % 3]}{last}"
+  }
+
   if has_nonsense { lines.push("Ann likes jam.") }
   shown = screen_of(size, lines, 0)
   answers = model.answers(size, clues, limit: 2)
