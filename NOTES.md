@@ -9,16 +9,14 @@
   nothing is dimmed until the conflict is mended.
 - **Do the houses have an order?** They're taken to stand in a row, as listed from left to right, so
   that clues can speak of neighbors.
-- **Does "and" without a comma separate two names?** It doesn't, so "black and white" is one house.
-  But if all four lists end like "Ann, Bob, Cara, Dev and Eve", that's read as a puzzle of four, with
-  no mark, and can be called finished. The alternative is to split there, or to mark such a list.
 - **Should the export say that "or" allows both?** It doesn't say. A solver who takes "Ann is either
   the cat owner or the teacher" to mean two people can rule out the true answer.
 - **Should cuts in a row add up?** They don't, and Ctrl-Y pastes only the last. So Ctrl-K twice, for a
   clue and its line break, leaves the clue to be got back by Ctrl-Z.
 
 ## Rules that must always hold
-1. My puzzle is called finished only when exactly one arrangement fits every clue.
+1. My puzzle is called finished only when exactly one arrangement of the names that I listed fits
+   every clue.
 2. A sentence that wasn't understood is marked, and keeps my puzzle from being called finished.
 3. A clue is dimmed only if removing it leaves the same answers.
 4. Clues that are marked as conflicting really can't all be true.
@@ -34,6 +32,8 @@
 - Case, spacing and periods don't matter in a clue, and no other word or mark is ignored.
 - A name may be several words, but has no comma. Names in one list must differ, and two lists may
   share one. A sentence that could then mean two things is unrecognized.
+- In a list, "and" is only a word between spaces or commas, so rock-and-roll is one name. A lowercase
+  "and" at the start of an earlier name is dropped.
 - A name that has its own article, such as The Oaks or a cat, needs no other in a clue or a hint.
 - A line that starts with a listed name is never a comment, even if the name is #1.
 - Each heading may appear once, anywhere in the text. No clue is read until all four lists are right.

@@ -13,6 +13,7 @@ pub table ListProblem | message: Str {
   wrong_count         | "A list needs four or five names, with commas between them."
   blank_name          | "One of these names is blank."
   repeated_name       | "Two of these names are the same."
+  unclear_and         | "Put a comma before the last name, since it could start at more than one \"and\"."
 }
 
 // `lists` is in the order of the kinds.
@@ -58,11 +59,11 @@ pub fn has_article(name: Str) -> Bool {
 
 // Reads what follows a heading, such as "cat, dog, fish, and guinea pig."
 pub fn parse_list(text: Str) -> List<Text> {
-  var names = List<Text>()
-  for part in unicode.trim(text).trim_suffix(".").split(',') {
-    names.push(unicode.words(unicode.trim(part).trim_prefix("and ")).join(" "))
-  }
-
+  (earlier, some(last)) =
+    unicode.trim(text).trim_suffix(".").cut_last(',') else fail ListProblem.wrong_count
+  var names =
+    earlier.split(',').map(part => unicode.words(unicode.trim(part).trim_prefix("and ")).join(" "))
+  names.append(last_names(unicode.words(last), has_room: names.size + 1 < 5))
   if HouseCount.of(names.size) is none { fail ListProblem.wrong_count }
   keys = names.map(name => key(name))
   if keys.has("") { fail ListProblem.blank_name }
@@ -70,9 +71,25 @@ pub fn parse_list(text: Str) -> List<Text> {
   names
 }
 
+// Reads the words after a list's last comma. It `has_room` if its commas give fewer than five
+// names.
+fn last_names(words: [Str], has_room: Bool) -> List<Text> {
+  at = words.find_where(word => is_and(word)) else return [words.join(" ")]
+  (before, after) = (words[..at], words[at + 1..])
+  if before.is_empty() { return [after.join(" ")] }
+  if not has_room { return [words.join(" ")] }
+  if after.any(word => is_and(word)) { fail ListProblem.unclear_and }
+  [before.join(" "), after.join(" ")]
+}
+
+fn is_and(word: Str) -> Bool { word.equals_no_case_ascii("and") }
+
 expect key("  Dr.  O’Hara ") == "dr o'hara"
 expect parse_list(" cat,dog , fish, and guinea  pig.") == ["cat", "dog", "fish", "guinea pig"]
 expect parse_list("a, b, c") fails ListProblem.wrong_count
 expect parse_list("a, b, c, d, e, f") fails ListProblem.wrong_count
 expect parse_list("a, b, c, d,") fails ListProblem.blank_name
 expect parse_list("Zoë, b, c, ZOË") fails ListProblem.repeated_name
+expect parse_list(each("a, b, c and", "a, b, c, and.")) fails ListProblem.blank_name
+expect parse_list("a and b and c and d") fails ListProblem.wrong_count
+expect parse_list("a, and b, and c, and d") == ["a", "b", "c", "d"]
