@@ -8,8 +8,12 @@ import ./samples
 import ./screen as reading { Screen }
 
 const up = "\x1b[A"
+const down = "\x1b[B"
 const page_up = "\x1b[5~"
 const to_top = "\x1b[1;5H"
+const to_end = "\x1b[1;5F"
+const cut = "\x0b"
+const paste_cut = "\x19"
 const undo = "\x1a"
 const redo = "\x12"
 
@@ -383,4 +387,30 @@ test "a list that could be split at either \"and\" is marked, and the note asks 
   shown = screen_after("{samples.lists.replace("Houses: red, green, blue, white", "")}{line}", "")
   expect shown.contains(" 5 ? Houses:") and shown.contains("Not started")
   expect shown.contains("a comma before the last name")
+}
+
+// Returns the app after the keys are typed at the end of the text.
+fn app_after(text: Str, keys: Str) -> App {
+  var app = App.new(text), session = ui.Session.new((80, 24))
+  session.send_keys(keys)
+  _ = render(edit session, edit app)
+  app
+}
+
+test "cuts in a row are pasted together, in order" {
+  app = app_after(samples.harbor(), "{to_top}{down.repeat(6)}{cut.repeat(4)}{to_end}{paste_cut}")
+  expect app.editor.text().lines()[14..] == [
+    "The pilot lives directly right of the dog owner.",
+    "The fish owner lives directly right of Emil.",
+  ]
+  expect app.review.verdict is :finished(_)
+}
+
+test "a cut after another key starts afresh, and one of nothing changes nothing" {
+  app = app_after(
+    samples.harbor(),
+    "{to_top}{down.repeat(6)}{cut}{down}{cut}{to_end}{cut}{paste_cut}",
+  )
+  lines = app.editor.text().lines()
+  expect lines[6..8] == ["", ""] and lines[16..] == ["The fish owner lives directly right of Emil."]
 }
