@@ -589,7 +589,7 @@ test "of two puzzles that are exported to one name at once, only one is written"
       copies = [open_puzzle("elm.1"), open_puzzle("elm.2")]
       simulate(only: [], () => {
         for process in copies { process.type_text(export_now) }
-        _ = tasks.sleep(3s)
+        expect becomes_true(1m, () => copies.all(process => screen(process).contains("xported")))
       })
 
       notes = copies.map(process => note_after(process, ""))
