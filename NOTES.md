@@ -11,8 +11,6 @@
   that clues can speak of neighbors.
 - **Should the export say that "or" allows both?** It doesn't say. A solver who takes "Ann is either
   the cat owner or the teacher" to mean two people can rule out the true answer.
-- **Should cuts in a row add up?** They don't, and Ctrl-Y pastes only the last. So Ctrl-K twice, for a
-  clue and its line break, leaves the clue to be got back by Ctrl-Z.
 
 ## Rules that must always hold
 1. My puzzle is called finished only when exactly one arrangement of the names that I listed fits
@@ -27,6 +25,8 @@
 7. What I typed is never lost unless I say so.
 8. An export never destroys text that this run didn't export, unless I've been told and have pressed
    Ctrl-E again.
+9. If presses of Ctrl-K in a row cut anything, Ctrl-Y straight afterwards gives back the text that I
+   had.
 
 ## Other rules
 - Case, spacing and periods don't matter in a clue, and no other word or mark is ignored.
@@ -40,6 +40,8 @@
 - "Or" means at least one of the two, and a denied "or" means neither.
 - While a line is unrecognized, the other clues are still solved and marked.
 - One conflict is marked at a time: the one whose last line comes first.
+- Only Ctrl-K's cuts add up, and each press is undone on its own. Ctrl-U, Ctrl-W and the keys that
+  cut a word replace what Ctrl-Y would paste. A key that has nothing to cut leaves that as it is.
 - A file that's only looked at is left alone. After the first edit or Ctrl-S, the file is checked
   each second and at the end, and saved if it doesn't hold the text, so one that's removed comes back.
 - Every kind of line break in a file or a paste, even a word processor's, ends a line. The text is

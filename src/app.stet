@@ -1,6 +1,7 @@
 // The state of the workshop, and what each editing key does to it. This module knows nothing about
 // the screen or about files.
 import extra/tui { Editor, Event }
+import ./clipboard { Clipboard }
 import ./draft
 import ./insight { Insight }
 import ./review { Review }
@@ -9,6 +10,7 @@ const lines_per_page = 10
 
 pub type App {
   pub readonly editor: Editor,
+  clipboard: Clipboard = Clipboard(),
   pub readonly review: Review,
   pub readonly insight: Insight,
   // A small screen has room for the answers or for the whole grid, and not for both.
@@ -43,10 +45,13 @@ pub fn App.caret_offset(self) -> Size {
   (last else first).size
 }
 
+// Every key and paste comes here first, whatever then handles it.
+pub fn App.watch(edit self, event: Event) { @clipboard.watch(event) }
+
 // Returns false if the event isn't one that edits or moves.
 pub fn App.handle(edit self, event: Event) -> Bool {
   line_before = @caret_line()
-  is_handled = apply(edit @editor, event)
+  is_handled = apply(edit @editor, edit @clipboard, event)
   if is_handled { @notice.clear() }
 
   // Most keys leave a half-written sentence half-written, and then there's nothing new to solve.
@@ -60,7 +65,7 @@ pub fn App.handle(edit self, event: Event) -> Bool {
 }
 
 // Adds the keys that a whole document needs to those of the library's line editor.
-fn apply(edit editor: Editor, event: Event) -> Bool {
+fn apply(edit editor: Editor, edit cuts: Clipboard, event: Event) -> Bool {
   match event {
     :key(:enter | :char('\u{2028}' | '\u{2029}'), :plain) => _ = editor.handle_event(:paste("\n"))
     :paste(text) => return editor.handle_event(:paste(draft.with_plain_breaks(text)))
@@ -70,7 +75,7 @@ fn apply(edit editor: Editor, event: Event) -> Bool {
     :key(:end, :ctrl) => editor.set_cursor(editor.text().size)
     :key(:page_up, :plain) => move_by_page(edit editor, :up)
     :key(:page_down, :plain) => move_by_page(edit editor, :down)
-    else => return editor.handle_event(event)
+    else => return cuts.handle(edit editor, event)
   }
 
   true

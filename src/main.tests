@@ -622,3 +622,12 @@ test "an unfinished puzzle isn't exported, however often it's asked" with scenar
     expect read_file("elm.export.txt") == "theirs"
   })
 }
+
+test "saving or exporting between two cuts starts the second afresh" with scenarios {
+  with_puzzle("one\ntwo\n{samples.lists}", () => {
+    process = open_puzzle()
+    process.type_text("{to_top}\x0b\x0b{each(save_now, export_now, "\x0c")}\x0b\x19")
+    close(process)
+    expect read_file("elm.txt") == "two\n{samples.lists}"
+  })
+}

@@ -24,6 +24,11 @@ table color_of(verdict: Verdict) -> tui.Color {
 
 // This runs again after every key or timer, so the state is only changed inside a handler.
 pub fn show(edit app: App) {
+  ui.intercept_keys(event => {
+    app.watch(event)
+    false
+  })
+
   if ui.is_pressed(:function(1), help: "help") { app.shows_help = true }
   if ui.is_pressed(:tab, help: if app.hides_answers { "answers" } else { "whole grid" }) {
     app.hides_answers = not app.hides_answers
