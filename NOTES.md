@@ -9,8 +9,6 @@
   nothing is dimmed until the conflict is mended.
 - **Do the houses have an order?** They're taken to stand in a row, as listed from left to right, so
   that clues can speak of neighbors.
-- **Should the export say that "or" allows both?** It doesn't say. A solver who takes "Ann is either
-  the cat owner or the teacher" to mean two people can rule out the true answer.
 
 ## Rules that must always hold
 1. My puzzle is called finished only when exactly one arrangement of the names that I listed fits
@@ -37,7 +35,7 @@
 - A name that has its own article, such as The Oaks or a cat, needs no other in a clue or a hint.
 - A line that starts with a listed name is never a comment, even if the name is #1.
 - Each heading may appear once, anywhere in the text. No clue is read until all four lists are right.
-- "Or" means at least one of the two, and a denied "or" means neither.
+- "Or" means at least one of the two, and a denied "or" means neither. Every export says so.
 - While a line is unrecognized, the other clues are still solved and marked.
 - One conflict is marked at a time: the one whose last line comes first.
 - Only Ctrl-K's cuts add up, and each press is undone on its own. Ctrl-U, Ctrl-W and the keys that

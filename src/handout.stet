@@ -49,6 +49,7 @@ fn introduction(names: Cast) -> Text {
     {if names.house_count == 4 { "Four" } else { "Five" }} people live in a row of houses, which are listed from left to right.
     Each person has a different house, pet and job. "Left of" and "right of" mean
     at any distance, unless a clue says "directly".
+    "Or" means at least one of the two, and perhaps both. With "not", it means neither.
 
     """
   for kind in Kind.all {

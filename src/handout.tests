@@ -22,6 +22,7 @@ test "a handout has the clues without the comments, then the hints and the answe
     Four people live in a row of houses, which are listed from left to right.
     Each person has a different house, pet and job. "Left of" and "right of" mean
     at any distance, unless a clue says "directly".
+    "Or" means at least one of the two, and perhaps both. With "not", it means neither.
 
     People: Ann, Bob, Cara, Dev
     Houses: red, green, blue, white
@@ -122,6 +123,10 @@ test "someone with only the handout can follow its hints to its answer" (
 test "the example of five is exported with all twelve of its hints" {
   text = of(App(samples.harbor())) else panic("it isn't finished")
   expect text.starts_with("Harbor Lane\n\nFive people live in a row")
+  expect text.lines()[4..6] == [
+    "at any distance, unless a clue says \"directly\".",
+    "\"Or\" means at least one of the two, and perhaps both. With \"not\", it means neither.",
+  ]
   expect text.cut_text("\nHINTS\n").1 == """
      1. From clue 9: The baker owns the dog.
      2. From clue 7: The pilot owns the rabbit.
