@@ -1,14 +1,7 @@
 # Notes
 
 ## Open questions
-- **What is "known by the caret's line"?** It's taken to mean what follows from the clues on that
-  line and above it. The verdict and the marks always come from the whole text.
-- **Should two clues that say the same thing both be dimmed?** They are, since removing either one
-  leaves the same answers. So dimmed clues have to be deleted one at a time.
-- **Is a clue redundant when no answer fits?** By the letter it often is, but that wouldn't help, so
-  nothing is dimmed until the conflict is mended.
-- **Do the houses have an order?** They're taken to stand in a row, as listed from left to right, so
-  that clues can speak of neighbors.
+None.
 
 ## Rules that must always hold
 1. My puzzle is called finished only when exactly one arrangement of the names that I listed fits
@@ -27,6 +20,12 @@
    had.
 
 ## Other rules
+- What's "known by the caret's line" is what follows from the clues on that line and above it. The
+  verdict and the marks always come from the whole text.
+- Two clues that say the same thing are both dimmed, since removing either one leaves the same
+  answers. So dimmed clues have to be deleted one at a time.
+- While no answer fits, nothing is dimmed.
+- The houses stand in a row, as listed from left to right.
 - Case, spacing and periods don't matter in a clue, and no other word or mark is ignored.
 - A name may be several words, but has no comma. Names in one list must differ, and two lists may
   share one. A sentence that could then mean two things is unrecognized.
