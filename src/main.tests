@@ -553,7 +553,7 @@ test "any key or paste withdraws the offer to replace an export, but waiting doe
 
 test "an export file that's empty, or isn't text, or can't be read, has other text" with scenarios {
   with_puzzle(samples.finished, () => {
-    kind = each("empty", "binary", "write-only", "folder", "loop")
+    kind = each("empty", "binary", "write-only", "folder", "loop", "pipe")
     match kind {
       "empty" => write_file("elm.export.txt", "")
       "binary" => write_file("elm.export.txt", [0xff])
@@ -564,6 +564,7 @@ test "an export file that's empty, or isn't text, or can't be read, has other te
 
     main_host().edit_disk(disk => with Fs, Disk, FileInfo, FileControl = edit disk {
       if kind == "write-only" { file_details.chmod("elm.export.txt", 0o200) }
+      if kind == "pipe" { file_details.make_pipe("elm.export.txt", 0o644) }
       if kind == "loop" {
         file_details.make_symlink("elm.export.txt", "elm.export.txt")
       }
@@ -572,7 +573,7 @@ test "an export file that's empty, or isn't text, or can't be read, has other te
     process = open_puzzle()
     expect note_after(process, export_now) == has_other_text
     second = note_after(process, export_now)
-    if kind is "folder" | "loop" {
+    if kind is "folder" | "loop" | "pipe" {
       expect second.starts_with("Not exported: \"elm.export.txt\"")
     } else {
       expect second == exported

@@ -86,3 +86,7 @@ play("weak", weak * (CLUE_COUNT // len(weak)) + circle, [
     ("\x1b[A", f"Known by line {len(LISTS) + CLUE_COUNT}"),
     ("\rThe pilot lives next to the baker", "Conflict"),
 ])
+
+# An export's name may be a pipe, which nobody will ever write to.
+os.mkfifo("piped.export.txt")
+play("piped", clues[:100], [("", "Finished"), ("\x05\x05\rAda owns the cat", "Conflict")])
