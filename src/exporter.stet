@@ -43,6 +43,10 @@ pub fn Exporter.write(edit self, puzzle: Path, path: Path, text: Str, replaces: 
 
 // A file is free if it's missing, or holds this text or the last export.
 fn Exporter.write_if_free(self, path: Path, text: Str) {
+  // Reading a pipe could wait forever.
+  details = io.stat(path) catch _ { fail Refusal.other_text }
+  if details is some(entry) and entry.kind is not :file { fail Refusal.other_text }
+
   ours = @last else text
   found = file_changes.snapshot(path, max_bytes: max(text.size, ours.size)) catch _ {
     fail Refusal.other_text
