@@ -5,7 +5,7 @@ None.
 
 ## Rules that must always hold
 1. My puzzle is called finished only when exactly one arrangement of the names that I listed fits
-   every clue.
+   every clue. With a hidden order, where the houses stand is part of the arrangement.
 2. A sentence that wasn't understood is marked, and keeps my puzzle from being called finished.
 3. A clue is dimmed only if removing it leaves the same answers.
 4. Clues that are marked as conflicting really can't all be true.
@@ -18,6 +18,8 @@ None.
    Ctrl-E again.
 9. If presses of Ctrl-K in a row cut anything, Ctrl-Y straight afterwards gives back the text that I
    had.
+10. With a hidden order, rearranging my Houses list changes no verdict, mark or known fact, and
+    nothing in the export above its hints.
 
 ## Other rules
 - What's "known by the caret's line" is what follows from the clues on that line and above it. The
@@ -25,7 +27,19 @@ None.
 - Two clues that say the same thing are both dimmed, since removing either one leaves the same
   answers. So dimmed clues have to be deleted one at a time.
 - While no answer fits, nothing is dimmed.
-- The houses stand in a row, as listed from left to right.
+- The houses stand in a row, as listed from left to right unless the order is hidden. Then even
+  mirror images are different answers.
+- An Order line that says neither hidden nor listed is marked, and the clues are solved as listed.
+  It still counts as the one Order line, and so does a sentence about someone whose name starts with
+  "Order:".
+- A position can drop "the" or "house", as in "the first or second house". In a puzzle of four, fifth
+  and middle are unrecognized.
+- With a listed order, a house named first, the first or first house takes that word from the
+  position, in every clue. A sentence that can be read with no position and no house as its subject
+  is read that way.
+- With a hidden order, a Houses list is marked if it has such a name, even fifth or middle in a
+  puzzle of four. Names such as 1, 1st and first aid are allowed.
+- Notes and hints word a position as a clue, using first to fifth, and only with a hidden order.
 - Case, spacing and periods don't matter in a clue, and no other word or mark is ignored.
 - A name may be several words, but has no comma. Names in one list must differ, and two lists may
   share one. A sentence that could then mean two things is unrecognized.
@@ -52,5 +66,7 @@ None.
 - The offer to replace an export's file stands for as long as it's on the screen, even if the file
   changes again. Any other key or paste takes it away, and so does a second Ctrl-E that fails.
 - An export has every clue as it was written, even a dimmed one, and no comments.
+- With a hidden order, an export lists the houses alphabetically, ignoring case, accents and periods.
+  Its answer runs from left to right, with the positions numbered from 1.
 - Each hint is the new match that was found to need the fewest clues, and then the fewest earlier
   hints. None of what it cites can be left out, though a shorter argument may exist.
