@@ -18,7 +18,7 @@ pub fn draw(edit frame: Frame, title: Str, names: Cast, answer: Arrangement, oth
   widths = column_widths(names, frame.columns)
   for row, person in Kind.person.things(names.house_count) {
     var column = 0
-    for at, kind in Kind.all {
+    for at, kind in puzzle.named_kinds {
       thing = answer.housemate(person, kind)
       is_different = thing != other.housemate(person, kind)
       style = if is_different { differs } else { Style {} }
@@ -31,7 +31,7 @@ pub fn draw(edit frame: Frame, title: Str, names: Cast, answer: Arrangement, oth
 
 // Takes room from the widest columns until they all fit.
 fn column_widths(names: Cast, room: Size) -> List<Size> {
-  var widths = Kind.all.map(kind => Size(min(names.widest(kind), room)))
+  var widths = puzzle.named_kinds.map(kind => Size(min(names.widest(kind), room)))
   while widths.sum() + gap * (widths.size - 1) > room
       and widths.find_max_by(width => width) is some(widest)
       and widths[widest] > 0 {

@@ -3,10 +3,11 @@ import unicode
 import ./puzzle { HouseCount, Kind, Thing }
 
 pub table heading(kind: Kind) -> Str {
-  :person => "People"
-  :house  => "Houses"
-  :pet    => "Pets"
-  :job    => "Jobs"
+  :person   => "People"
+  :house    => "Houses"
+  :pet      => "Pets"
+  :job      => "Jobs"
+  :position => "Positions"
 }
 
 pub table ListProblem | message: Str {
@@ -16,14 +17,19 @@ pub table ListProblem | message: Str {
   unclear_and         | "Put a comma before the last name, since it could start at more than one \"and\"."
 }
 
+// How a clue names the positions, and how the screen labels them.
+pub const ordinals: List<Text> = ["first", "second", "third", "fourth", "fifth"]
+const position_names: List<Text> = ["1st", "2nd", "3rd", "4th", "5th"]
+
 // `lists` is in the order of the kinds.
 pub type Cast { pub readonly house_count: HouseCount, lists: List<List<Text>> }
 
-// Returns none unless there's a list for each kind, and all are as long.
+// Returns none unless there's a list for each named kind, and all are as long.
 pub fn Cast.of(take lists: List<List<Text>>) -> Cast? {
-  if lists.size != Kind.all.size { return none }
+  if lists.size != puzzle.named_kinds.size { return none }
   house_count = try HouseCount.of(lists[0].size)
   if lists.any(names => names.size != house_count) { return none }
+  lists.push(copy position_names[..house_count])
   Cast { house_count, lists }
 }
 

@@ -57,7 +57,7 @@ pub fn answers(house_count: HouseCount, clues: [Clue?]) -> Answers {
 
   // Any other answer has some thing in another house.
   for thing in 0..thing_count {
-    stays = Clue(thing, :same_house, Kind.house.thing(first.places[thing]))
+    stays = Clue(thing, :same_house, Kind.position.thing(first.places[thing]))
     if counterexample(house_count, clues, stays) is some(second) { return :several(first, second) }
   }
 

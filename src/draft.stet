@@ -96,7 +96,7 @@ fn parse_lines(sources: [Str]) -> Draft {
     }
   }
 
-  names = Cast.of(Kind.all.filter_map(kind => lists.get(kind).map(list => list.1)))
+  names = Cast.of(puzzle.named_kinds.filter_map(kind => lists.get(kind).map(list => list.1)))
   if names is some(complete) { read_clues(Grammar(complete), sources, edit lines) }
   Draft { cast: names, lines }
 }
@@ -130,7 +130,7 @@ fn split_heading(source: Str) -> (Heading, Str)? {
   rest = try after
   word = cast.key(before)
   if word == "title" { return (:title, rest) }
-  kind = try Kind.all.first_where(kind => cast.key(cast.heading(kind)) == word)
+  kind = try puzzle.named_kinds.first_where(kind => cast.key(cast.heading(kind)) == word)
   (:list(kind), rest)
 }
 

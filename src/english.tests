@@ -72,6 +72,7 @@ pub type English { size: Int, someone: List<Phrase>, pets: List<Phrase>, houses:
 pub fn English.new(lists: Lists) -> English {
   pets = fill(listed(lists, 2), ["_", "the _", "a _", "an _"])
   houses = fill(listed(lists, 1), ["_", "the _", "_ house", "the _ house", "house _"])
+    + fill(positions(lists[1]), ["_", "the _", "_ house", "the _ house"])
   someone = listed(lists, 0)
     + fill(listed(lists, 3), ["the _", "a _", "an _"])
     + listed(lists, 3).filter(job => job.words.cut(' ') is ("the" | "a" | "an", some(_)))
@@ -82,6 +83,28 @@ pub fn English.new(lists: Lists) -> English {
 
 fn listed(lists: Lists, kind: Size) -> List<Phrase> {
   List.filled_by(lists[kind].size, at => Phrase { words: lists[kind][at], thing: 5 * kind + at })
+}
+
+// The words for the positions, without any that a house is named for.
+fn positions(houses: [Text]) -> List<Phrase> {
+  words: List<(Text, Thing)> = if houses.size == 4 {
+    [("first", 20), ("second", 21), ("third", 22), ("fourth", 23), ("last", 23)]
+  } else {
+    [
+      ("first", 20),
+      ("second", 21),
+      ("third", 22),
+      ("middle", 22),
+      ("fourth", 23),
+      ("fifth", 24),
+      ("last", 24),
+    ]
+  }
+
+  taken = houses.map(name => copy name.trim_prefix("the ").trim_suffix(" house"))
+  words
+    .filter(((word, _)) => not taken.has(word))
+    .map(((word, thing)) => Phrase { words: word, thing })
 }
 
 fn fill(phrases: [Phrase], forms: [Str]) -> List<Phrase> {
@@ -143,9 +166,10 @@ pub fn English.any_sentence(self, edit rng: Rng) -> (Text, Clue) {
   sentence(pick(edit rng, @someone), verb, pick(edit rng, endings))
 }
 
-// Every clue that can be said in just these words. It only tries the parts that appear in them.
+// Every clue that can be said in just these words. It only tries the parts that appear in them. If
+// the words meant something before there were positions, that's all they mean.
 pub fn English.meanings(self, words: Str) -> List<Clue> {
-  var found = List<Clue>()
+  var found = List<Clue>(), older = List<Clue>()
   for verb in verbs.filter(each => words.contains(each.words)) {
     // There's always one object, since "one end" has to be tried even if no house is named.
     all = @phrases(verb.takes)
@@ -155,13 +179,17 @@ pub fn English.meanings(self, words: Str) -> List<Clue> {
       for first in objects {
         for ending in objects.flat_map(second => @endings(verb, first, second)) {
           (said, clue) = sentence(subject, verb, ending)
-          if said == words { found.push_unique(clue) }
+          if said != words { continue }
+          found.push_unique(clue)
+          if clue.subject < 20 and clue.object < 20 and clue.alternative < 20 {
+            older.push_unique(clue)
+          }
         }
       }
     }
   }
 
-  found
+  if older.is_empty() { found } else { older }
 }
 
 // Picks one of the ways to say the clue.

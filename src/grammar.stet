@@ -3,13 +3,14 @@
 // A name can be any words, even "or" and "is", so every way to split a sentence is tried, and it's
 // a clue only if they give exactly one meaning.
 import ./cast { Cast, key }
-import ./puzzle { Clue, Kind, Relation, Thing }
+import ./puzzle { Clue, HouseCount, Kind, Place, Relation, Thing }
 
 // These are in order of how far the reading got.
 pub table SentenceProblem | message: Str {
   no_verb                 | "This fits none of the clue patterns."
   unknown_subject         | "This doesn't start with a listed person, job or pet owner."
   unknown_object          | "What follows the verb isn't a listed name of the right kind."
+  no_such_position        | "A row of four has no fifth house, and no middle one."
   ambiguous               | "This could mean two things. Try changing a name."
 }
 
@@ -61,20 +62,47 @@ pub type Grammar {
   names: List<Text>,
   phrases: Map<Text, List<(Role, Thing)>>,
   end_houses: (Thing, Thing),
+  house_count: HouseCount,
 }
 
 pub fn Grammar.new(names: Cast) -> Grammar {
   end_houses = (Kind.house.thing(0), Kind.house.thing(names.house_count - 1))
-  var grammar = Grammar { names: [], phrases: Map(), end_houses }
-  for kind in Kind.all {
-    for thing in kind.things(names.house_count) { grammar.learn(thing, key(names.name(thing))) }
+  var grammar = Grammar { names: [], phrases: Map(), end_houses, house_count: names.house_count }
+  for kind in puzzle.named_kinds {
+    for thing in kind.things(names.house_count) {
+      name = key(names.name(thing))
+      grammar.names.push(name)
+      grammar.learn(thing, name)
+    }
+  }
+
+  // A house that's named for a position takes that word from it.
+  houses = Kind.house.things(names.house_count).map(house => key(names.name(house)))
+  for (word, place) in positions(names.house_count) {
+    if not house_phrases(word).any(phrase => houses.has(phrase)) {
+      grammar.learn(Kind.position.thing(place), word)
+    }
   }
 
   grammar
 }
 
+// In a row of four, "fifth" and "middle" name the unused place, so that the note can say what's
+// wrong.
+fn positions(house_count: HouseCount) -> List<(Text, Place)> {
+  var all: List<(Text, Place)> = [
+    ("last", house_count - 1),
+    ("middle", if house_count == 5 { 2 } else { 4 }),
+  ]
+  for place, word in cast.ordinals { all.push((word, place)) }
+  all
+}
+
+fn house_phrases(name: Str) -> List<Text> {
+  [name, "the {name}", "{name} house", "the {name} house"]
+}
+
 fn Grammar.learn(edit self, thing: Thing, name: Str) {
-  @names.push(name)
   with_articles: List<Text> = ["the {name}", "a {name}", "an {name}"]
   match puzzle.kind_of(thing) {
     :person => @add(thing, :someone, [name])
@@ -84,16 +112,15 @@ fn Grammar.learn(edit self, thing: Thing, name: Str) {
       @add(thing, :pet, [pet])
       @add(thing, :someone, ["{pet} owner", "the owner of {pet}", "the person who owns {pet}"])
     }
-    :house => for house in [
-      name,
-      "the {name}",
-      "{name} house",
-      "the {name} house",
-      "house {name}",
-    ] {
-      @add(thing, :house, [house])
-      @add(thing, :someone, ["the person in {house}", "the owner of {house}"])
-    }
+    :house => @add_house(thing, house_phrases(name) + ["house {name}"])
+    :position => @add_house(thing, house_phrases(name))
+  }
+}
+
+fn Grammar.add_house(edit self, thing: Thing, phrases: [Text]) {
+  for house in phrases {
+    @add(thing, :house, [house])
+    @add(thing, :someone, ["the person in {house}", "the owner of {house}"])
   }
 }
 
@@ -114,18 +141,33 @@ pub fn Grammar.starts_with_name(self, sentence: Str) -> Bool {
 }
 
 pub fn Grammar.parse(self, sentence: Str) -> Clue {
+  // No clue is about the unused place in a row of four.
+  claim if succeeds {
+    every thing in result.things() { puzzle.is_listed(@house_count, thing) }
+  }
+
   words = key(sentence)
-  var readings = List<Clue>(), problem = SentenceProblem.no_verb
+  var readings = List<Clue>(), plain = List<Clue>(), problem = SentenceProblem.no_verb
   for verb in verbs {
     for (before, after) in splits(words, verb.words) {
       if problem is :no_verb { problem = :unknown_subject }
       for subject in @named(before, :someone) {
         problem = :unknown_object
-        for clue in @readings(subject, verb, after) { readings.push_unique(clue) }
+        for clue in @readings(subject, verb, after) {
+          readings.push_unique(clue)
+          if not clue.things().any(thing => puzzle.kind_of(thing) is :position) {
+            plain.push_unique(clue)
+          }
+        }
       }
     }
   }
 
+  // A puzzle may have been written before there were positions, with names that look like them.
+  if not plain.is_empty() { readings = plain }
+
+  if not readings.is_empty() { problem = :no_such_position }
+  readings.retain(clue => clue.things().all(thing => puzzle.index_of(thing) < @house_count))
   if readings.size > 1 { fail SentenceProblem.ambiguous }
   readings.first() else fail problem
 }

@@ -10,6 +10,11 @@ const cat: Thing = 10
 const guinea_pig: Thing = 11
 const baker: Thing = 15
 const artist: Thing = 16
+const first: Thing = 20
+const second: Thing = 21
+const third: Thing = 22
+const fourth: Thing = 23
+const fifth: Thing = 24
 
 fn grammar_of(lists: [Str]) -> Grammar {
   Grammar(Cast.of(lists.map(list => cast.parse_list(list))) else panic("the lists differ in size"))
@@ -125,6 +130,42 @@ test "the ends of a row of five are its first and fifth houses" {
     == either(ann, :same_house, 5, 9)
 }
 
+test "a position can stand wherever a house can" {
+  expect read("Ann lives in the first house.") == Clue(ann, :same_house, first)
+  expect read("The person in the last house owns the cat.") == Clue(fourth, :same_house, cat)
+  expect read("Ann lives left of the third house.") == Clue(ann, :left_of, third)
+  expect read("Ann lives in the first house or the red house.")
+    == either(ann, :same_house, first, red)
+  expect read("Ann lives in the first or second house.") == either(ann, :same_house, first, second)
+  expect reader_of(english.plain_lists(5)).parse("Ann lives in the middle house or the last house.")
+    == either(ann, :same_house, third, fifth)
+}
+
+test "a row of four has no fifth or middle house" {
+  sentence =
+    each("Ann lives in _", "The person in _ is Ann", "Ann lives next to the red house or _")
+  expect read(
+    sentence.replace("_", each("the fifth house", "the middle house"))
+  ) fails SentenceProblem.no_such_position
+}
+
+test "a house that's named for a position wins over it, beside other positions too" {
+  houses = "last, {each("first", "The First", "first house")}, middle, blue"
+  grammar = grammar_of(["Ann, B, C, D", houses, "cat, dog, fish, owl", "w, x, y, z"])
+  expect grammar.parse("Ann lives in the first house") == Clue(ann, :same_house, 6)
+  expect grammar.parse("Ann lives in the middle house") == Clue(ann, :same_house, 7)
+  expect grammar.parse("Ann lives in the first house or the third house")
+    == either(ann, :same_house, 6, third)
+}
+
+test "other names that look like positions keep their meaning" {
+  grammar = grammar_of(["Ann, Last, C, D", "1, 2, 3, 4", "cat, first, fish, owl", "w, fifth, y, z"])
+  expect grammar.parse("Ann lives next to Last") == Clue(ann, :next_to, 1)
+  expect grammar.parse("Ann is the owner of the first") == Clue(ann, :same_house, 11)
+  expect grammar.parse("Ann lives left of the fifth") == Clue(ann, :left_of, 16)
+  expect grammar.parse("Last lives in the last house") == Clue(1, :same_house, fourth)
+}
+
 fn reader_of(lists: Lists) -> Grammar { Grammar(Cast.of(lists) else panic("a list is wrong")) }
 
 test "every way to name a thing names that thing, wherever it can stand" {
@@ -184,6 +225,7 @@ fn expect_same_reading(reader: Grammar, model: English, words: Str) {
 
 const stray_words: List<Text> = [
   "not", "never", "no", "or", "nor", "and", "either", "neither", "the", "directly", "owner", "?",
+  "first", "middle", "fifth",
 ]
 
 // Drops, adds, changes or moves a word, or leaves the sentence alone.
@@ -215,7 +257,7 @@ test "a garbled sentence is refused, unless it's another clue" (is_five: Bool, s
 // Each of these is, or has, a word of the patterns.
 const awkward_names: List<Text> = [
   "x", "y", "is", "not x", "either x", "neither x", "x or y", "x nor y", "the x", "x owner",
-  "x house", "one end", "x is y", "x owns",
+  "x house", "one end", "x is y", "x owns", "first", "the last", "middle house",
 ]
 
 test "whatever the names, a sentence is read just when it has one meaning" (

@@ -52,7 +52,7 @@ fn introduction(names: Cast) -> Text {
     "Or" means at least one of the two, and perhaps both. With "not", it means neither.
 
     """
-  for kind in Kind.all {
+  for kind in puzzle.named_kinds {
     list = kind.things(names.house_count).map(thing => names.name(thing)).join(", ")
     text.add("\n{cast.heading(kind)}: {list}")
   }

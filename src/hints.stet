@@ -78,7 +78,7 @@ fn matches_in(house_count: HouseCount, answer: Arrangement) -> List<Clue> {
   all = puzzle.pairings(house_count)
   matches = all.filter(pairing => solver.holds(pairing, answer))
   prove every thing: puzzle.Thing {
-    if puzzle.is_listed(house_count, thing) and puzzle.kind_of(thing) is not :house {
+    if puzzle.is_listed(house_count, thing) and puzzle.kind_of(thing) is not :house | :position {
       matches.has(Clue(thing, :same_house, puzzle.Kind.house.thing(answer.places[thing])))
     }
   }

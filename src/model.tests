@@ -14,7 +14,7 @@ const orders_of_five: List<Order> = all_orders()
 const orders_of_four: List<Order> = orders_of_five.filter(order => order[4] == 4)
 
 const in_listed_order = Arrangement {
-  places: [0, 1, 2, 3, 4, 0, 1, 2, 3, 4, 0, 1, 2, 3, 4, 0, 1, 2, 3, 4],
+  places: [0, 1, 2, 3, 4, 0, 1, 2, 3, 4, 0, 1, 2, 3, 4, 0, 1, 2, 3, 4, 0, 1, 2, 3, 4],
 }
 
 fn all_orders() -> List<Order> {

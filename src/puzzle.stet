@@ -2,7 +2,7 @@
 // are the definitions that every claim about solving is written in.
 
 pub const max_houses = 5
-pub const thing_count = 4 * max_houses
+pub const thing_count = 5 * max_houses
 
 // A puzzle has as many people, pets and jobs as it has houses.
 pub type HouseCount = Int where 4 <= it <= max_houses
@@ -10,9 +10,12 @@ pub type HouseCount = Int where 4 <= it <= max_houses
 // A position in the row of houses, from the left, or in one of the designer's lists.
 pub type Place = Int where 0 <= it < max_houses
 
-pub type Kind = person | house | pet | job
+pub type Kind = person | house | pet | job | position
 
-// A person, house, pet or job. Each kind has five numbers, even in a puzzle of four.
+// The designer lists the names of these. The positions are the same in every puzzle.
+pub const named_kinds: List<Kind> = [:person, :house, :pet, :job]
+
+// A person, house, pet, job or position. Each kind has five numbers, even in a puzzle of four.
 pub type Thing = Int where 0 <= it < thing_count
 
 pub fn Kind.thing(self, index: Place) -> Thing { Int(self) * max_houses + index }
@@ -61,6 +64,8 @@ pub fn Clue.new(subject: Thing, relation: Relation, object: Thing) -> Clue {
 
 pub fn Clue.opposite(self) -> Clue { Clue { ..self, is_denied: not @is_denied } }
 
+pub fn Clue.things(self) -> [Thing; 3] { [@subject, @object, @alternative] }
+
 pub const subject_kinds: List<Kind> = [:person, :job, :pet]
 
 // Each two kinds are paired once, with the more natural subject of a sentence first.
@@ -69,7 +74,7 @@ pub fn Kind.partners(self) -> List<Kind> {
     :person => [:house, :pet, :job]
     :job => [:house, :pet]
     :pet => [:house]
-    :house => []
+    :house | :position => []
   }
 }
 
@@ -90,7 +95,9 @@ pub fn pairings(house_count: HouseCount) -> List<Clue> {
     every b: Thing {
       if is_listed(house_count, a)
           and is_listed(house_count, b)
-          and a / max_houses != b / max_houses {
+          and a / max_houses != b / max_houses
+          and a / max_houses != Int(Kind.position)
+          and b / max_houses != Int(Kind.position) {
         result.has(Clue(a, :same_house, b)) or result.has(Clue(b, :same_house, a))
       }
     }
@@ -124,11 +131,13 @@ pub fn things_of(kinds: [Kind], house_count: HouseCount) -> List<Thing> {
 
 pub spec fn is_listed(house_count: Int, thing: Int) -> Bool { thing % max_houses < house_count }
 
-// The houses stand in their listed order, and no two things of one kind share a house. In a puzzle
-// of four, the unused fifth things all stay in the unused fifth house.
+// The positions and the houses stand in order, and no two things of one kind share a house. In a
+// puzzle of four, the unused fifth things all stay in the unused fifth house.
 pub spec fn is_proper(house_count: Int, arrangement: Arrangement) -> Bool {
   (every thing in 0..thing_count {
-    if thing / max_houses == Int(Kind.house) or thing % max_houses >= house_count {
+    if thing / max_houses == Int(Kind.position)
+        or thing / max_houses == Int(Kind.house)
+        or thing % max_houses >= house_count {
       arrangement.places[thing] == thing % max_houses
     } else {
       arrangement.places[thing] < house_count

@@ -81,7 +81,8 @@ pub fn Screen.table(self, title: Str) -> Table? {
 }
 
 pub fn Table.arrangement(self) -> Arrangement {
-  var found = Arrangement { places: [4; 20] }
+  var found = Arrangement { places: [4; 25] }
+  for place in 0..5 { found.places[20 + place] = place }
   for row in @rows {
     for (thing, _) in row { found.places[thing] = row[1].0 - 5 }
   }

@@ -104,7 +104,7 @@ fn next_to_guess(board: Board, misses: Misses) -> Thing? {
 }
 
 fn is_fixed(house_count: HouseCount, thing: Thing) -> Bool {
-  thing / max_houses == Int(puzzle.Kind.house) or thing % max_houses >= house_count
+  puzzle.kind_of(thing) is :position | :house or thing % max_houses >= house_count
 }
 
 fn fresh_board(house_count: HouseCount) -> Board {

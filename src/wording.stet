@@ -7,7 +7,7 @@ pub fn fact(names: Cast, clue: Clue) -> Text {
   require clue.relation is :same_house and clue.object == clue.alternative
 
   (affirmed, denied) = match puzzle.kind_of(clue.object) {
-    :house => ("lives in", "does not live in")
+    :house | :position => ("lives in", "does not live in")
     :pet => ("owns", "does not own")
     :person | :job => ("is", "is not")
   }
@@ -17,7 +17,7 @@ pub fn fact(names: Cast, clue: Clue) -> Text {
     :job => capitalized(object(names, clue.subject))
     :pet if cast.has_article(names.name(clue.subject)) => "The owner of {names.name(clue.subject)}"
     :pet => "The {names.name(clue.subject)} owner"
-    :house => "The person in {object(names, clue.subject)}"
+    :house | :position => "The person in {object(names, clue.subject)}"
   }
 
   "{subject} {if clue.is_denied { denied } else { affirmed }} {object(names, clue.object)}."
@@ -29,6 +29,7 @@ fn capitalized(phrase: Str) -> Text { "{phrase[..1].upper_ascii()}{phrase[1..]}"
 fn object(names: Cast, thing: Thing) -> Text {
   name = names.name(thing)
   match puzzle.kind_of(thing) {
+    :position => "the {cast.ordinals[puzzle.index_of(thing)]} house"
     :person => name
     :house | :pet | :job if cast.has_article(name) => name
     :house if name.to_int() is not none => "house {name}"
