@@ -18,8 +18,15 @@ pub fn plain_lists(size: Size) -> Lists {
 
 pub data Phrase { words: Text, thing: Thing }
 
-pub data Verb { words: Text, relation: Relation, is_denied: Bool, takes: Takes }
-pub type Takes = someone | a_pet | a_house | someone_or_a_house
+pub data Verb {
+  words: Text,
+  relation: Relation,
+  is_denied: Bool,
+  takes: Takes,
+  subject: Takes = :someone,
+}
+
+pub type Takes = someone | a_pet | a_house | someone_or_a_house | an_end
 
 // What follows a verb.
 pub data Ending { words: Text, object: Thing, alternative: Thing, is_neither: Bool = false }
@@ -58,13 +65,24 @@ fn all_verbs() -> List<Verb> {
   for (place, relation) in neighbors {
     forms: List<Text> = ["lives {place}", "does not live {place}", "doesn't live {place}"]
     all += three_forms(forms, relation, :someone_or_a_house)
+    all += about_houses(
+      ["is {place}", "is not {place}", "isn't {place}"],
+      relation,
+      :someone_or_a_house,
+    )
   }
 
+  all += about_houses(["is", "is not", "isn't"], :same_house, :a_house)
+  all += about_houses(["is at", "is not at", "isn't at"], :same_house, :an_end)
   all
 }
 
 fn three_forms(forms: [Text], relation: Relation, takes: Takes) -> List<Verb> {
   List.filled_by(3, at => Verb { words: forms[at], relation, is_denied: at > 0, takes })
+}
+
+fn about_houses(forms: [Text], relation: Relation, takes: Takes) -> List<Verb> {
+  three_forms(forms, relation, takes).map(verb => Verb { ..verb, subject: :a_house })
 }
 
 pub type English { size: Int, someone: List<Phrase>, pets: List<Phrase>, houses: List<Phrase> }
@@ -117,7 +135,7 @@ pub fn English.phrases(self, takes: Takes) -> List<Phrase> {
   match takes {
     :someone => @someone
     :a_pet => @pets
-    :a_house => @houses
+    :a_house | :an_end => @houses
     :someone_or_a_house => @someone + @houses
   }
 }
@@ -134,7 +152,8 @@ pub fn English.endings(self, verb: Verb, first: Phrase, second: Phrase) -> List<
     all.push(Ending { words: "neither {a} nor {b}", object, alternative, is_neither: true })
   }
 
-  if verb.takes is :a_house {
+  if verb.takes is :an_end { all.clear() }
+  if verb.takes is :an_end or verb.takes is :a_house and verb.subject is :someone {
     for words in ["one end", "an end", "either end"] {
       all.push(Ending { words, object: 5, alternative: if @size == 4 { 8 } else { 9 } })
     }
@@ -163,25 +182,29 @@ pub fn English.any_sentence(self, edit rng: Rng) -> (Text, Clue) {
   verb = pick(edit rng, verbs.filter(each => each.takes == takes))
   objects = @phrases(takes)
   endings = @endings(verb, pick(edit rng, objects), pick(edit rng, objects))
-  sentence(pick(edit rng, @someone), verb, pick(edit rng, endings))
+  sentence(pick(edit rng, @phrases(verb.subject)), verb, pick(edit rng, endings))
 }
 
 // Every clue that can be said in just these words. It only tries the parts that appear in them. If
-// the words meant something before there were positions, that's all they mean.
+// the words meant something before there were positions, or houses as subjects, that's all they
+// mean.
 pub fn English.meanings(self, words: Str) -> List<Clue> {
   var found = List<Clue>(), older = List<Clue>()
   for verb in verbs.filter(each => words.contains(each.words)) {
     // There's always one object, since "one end" has to be tried even if no house is named.
     all = @phrases(verb.takes)
     objects = all.filter(each => words.contains(each.words)) + [all[0]]
-    for subject in @someone.filter(each => words.starts_with(each.words)) {
+    for subject in @phrases(verb.subject).filter(each => words.starts_with(each.words)) {
       if not words.starts_with("{subject.words} {verb.words} ") { continue }
       for first in objects {
         for ending in objects.flat_map(second => @endings(verb, first, second)) {
           (said, clue) = sentence(subject, verb, ending)
           if said != words { continue }
           found.push_unique(clue)
-          if clue.subject < 20 and clue.object < 20 and clue.alternative < 20 {
+          if verb.subject is :someone
+              and clue.subject < 20
+              and clue.object < 20
+              and clue.alternative < 20 {
             older.push_unique(clue)
           }
         }
@@ -195,8 +218,9 @@ pub fn English.meanings(self, words: Str) -> List<Clue> {
 // Picks one of the ways to say the clue.
 fn English.say(self, edit rng: Rng, clue: Clue) -> Text {
   var ways = List<Text>()
-  subject = pick(edit rng, @someone.filter(phrase => phrase.thing == clue.subject))
   for verb in verbs.filter(each => each.relation == clue.relation) {
+    subjects = @phrases(verb.subject)
+    subject = rng.choice(subjects.filter(phrase => phrase.thing == clue.subject)) else continue
     objects = @phrases(verb.takes)
     first = rng.choice(objects.filter(phrase => phrase.thing == clue.object)) else continue
     second = rng.choice(objects.filter(phrase => phrase.thing == clue.alternative)) else continue

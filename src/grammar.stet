@@ -1,4 +1,5 @@
-// Reads a sentence as a clue. Every sentence is someone, a verb, and then one or two objects.
+// Reads a sentence as a clue. Every sentence is someone or a house, a verb, and then one or two
+// objects.
 //
 // A name can be any words, even "or" and "is", so every way to split a sentence is tried, and it's
 // a clue only if they give exactly one meaning.
@@ -9,27 +10,31 @@ import ./puzzle { Clue, HouseCount, Kind, Place, Relation, Thing }
 pub table SentenceProblem | message: Str {
   no_verb                 | "This fits none of the clue patterns."
   unknown_subject         | "This doesn't start with a listed person, job or pet owner."
+  unknown_house           | "This doesn't start with a listed house or a position."
   unknown_object          | "What follows the verb isn't a listed name of the right kind."
   no_such_position        | "A row of four has no fifth house, and no middle one."
   ambiguous               | "This could mean two things. Try changing a name."
 }
 
 // What a phrase stands for in a sentence. "The cat" is a pet, and "the cat owner" is someone.
-type Role = someone | house | pet | neighbor
+// A position counts as a house, and a home is a house or an end of the row.
+type Role = someone | house | pet | neighbor | end | home
 
-data Verb { words: Text, relation: Relation, role: Role, is_denied: Bool }
+data Verb { subject: Role, words: Text, relation: Relation, role: Role, is_denied: Bool }
 
 const verbs: List<Verb> = all_verbs()
 const ends: List<Text> = ["one end", "an end", "either end"]
 
 fn all_verbs() -> List<Verb> {
-  var all = forms(["is"], ["is not", "isn't"], :same_house, :someone)
+  var all = forms_of_be(:someone, "", :same_house, :someone)
+  all.append(forms_of_be(:house, "", :same_house, :house))
   for (affirmed, base) in [("owns", "own"), ("has", "have"), ("keeps", "keep")] {
-    all.append(forms([affirmed], denials(base), :same_house, :pet))
+    all.append(forms(:someone, [affirmed], denials(base), :same_house, :pet))
   }
 
-  for place in ["in", "at"] { all.append(forms_of_live(place, :same_house, :house)) }
-  all.append(forms_of_live("next to", :next_to, :neighbor))
+  for place in ["in", "at"] { all.append(forms_of_live(place, :same_house, :home)) }
+  all.append(forms_of_be(:house, " at", :same_house, :end))
+  all.append(forms_of_neighbor("next to", :next_to))
   all.append(forms_of_side("left", :left_of, :just_left_of))
   all.append(forms_of_side("right", :right_of, :just_right_of))
   all
@@ -38,23 +43,37 @@ fn all_verbs() -> List<Verb> {
 fn forms_of_side(side: Str, anywhere: Relation, adjacent: Relation) -> List<Verb> {
   var all = List<Verb>()
   for place in ["{side} of", "to the {side} of"] {
-    all.append(forms_of_live(place, anywhere, :neighbor))
-    all.append(forms_of_live("somewhere {place}", anywhere, :neighbor))
-    all.append(forms_of_live("directly {place}", adjacent, :neighbor))
+    all.append(forms_of_neighbor(place, anywhere))
+    all.append(forms_of_neighbor("somewhere {place}", anywhere))
+    all.append(forms_of_neighbor("directly {place}", adjacent))
   }
 
   all
 }
 
+fn forms_of_neighbor(place: Str, relation: Relation) -> List<Verb> {
+  forms_of_live(place, relation, :neighbor) + forms_of_be(:house, " {place}", relation, :neighbor)
+}
+
+fn forms_of_be(subject: Role, rest: Str, relation: Relation, role: Role) -> List<Verb> {
+  forms(subject, ["is{rest}"], ["is not{rest}", "isn't{rest}"], relation, role)
+}
+
 fn forms_of_live(place: Str, relation: Relation, role: Role) -> List<Verb> {
-  forms(["lives {place}"], denials("live {place}"), relation, role)
+  forms(:someone, ["lives {place}"], denials("live {place}"), relation, role)
 }
 
 fn denials(base: Str) -> List<Text> { ["does not {base}", "doesn't {base}"] }
 
-fn forms(affirmed: [Text], denied: [Text], relation: Relation, role: Role) -> List<Verb> {
-  affirmed.map(words => Verb { words: " {words} ", relation, role, is_denied: false })
-    + denied.map(words => Verb { words: " {words} ", relation, role, is_denied: true })
+fn forms(
+  subject: Role,
+  affirmed: [Text],
+  denied: [Text],
+  relation: Relation,
+  role: Role,
+) -> List<Verb> {
+  affirmed.map(words => Verb { subject, words: " {words} ", relation, role, is_denied: false })
+    + denied.map(words => Verb { subject, words: " {words} ", relation, role, is_denied: true })
 }
 
 // Every name in one cast, and every phrase that names something in it, by their keys.
@@ -130,9 +149,15 @@ fn Grammar.add(edit self, thing: Thing, role: Role, phrases: [Text]) {
 
 fn Grammar.named(self, phrase: Str, wanted: Role) -> List<Thing> {
   meanings = @phrases.get(phrase) else return []
-  meanings.filter_map(((role, thing)) => {
-    if role == wanted or wanted is :neighbor and role is :someone | :house { thing } else { none }
-  })
+  meanings.filter_map(((role, thing)) => if can_be(role, wanted) { thing } else { none })
+}
+
+fn can_be(role: Role, wanted: Role) -> Bool {
+  match wanted {
+    :neighbor => role is :someone | :house
+    :home => role is :house
+    :someone | :house | :pet | :end => role == wanted
+  }
 }
 
 pub fn Grammar.starts_with_name(self, sentence: Str) -> Bool {
@@ -151,11 +176,16 @@ pub fn Grammar.parse(self, sentence: Str) -> Clue {
   for verb in verbs {
     for (before, after) in splits(words, verb.words) {
       if problem is :no_verb { problem = :unknown_subject }
-      for subject in @named(before, :someone) {
+      if problem is :unknown_subject and verb.subject is :house and verb.role is not :house {
+        problem = :unknown_house
+      }
+
+      for subject in @named(before, verb.subject) {
         problem = :unknown_object
         for clue in @readings(subject, verb, after) {
           readings.push_unique(clue)
-          if not clue.things().any(thing => puzzle.kind_of(thing) is :position) {
+          if verb.subject is :someone
+              and not clue.things().any(thing => puzzle.kind_of(thing) is :position) {
             plain.push_unique(clue)
           }
         }
@@ -163,7 +193,8 @@ pub fn Grammar.parse(self, sentence: Str) -> Clue {
     }
   }
 
-  // A puzzle may have been written before there were positions, with names that look like them.
+  // Positions, and houses as subjects, came later, and mustn't spoil a puzzle that was written
+  // without them. It may have a job called "first", or both a person and a house called Green.
   if not plain.is_empty() { readings = plain }
 
   if not readings.is_empty() { problem = :no_such_position }
@@ -180,7 +211,7 @@ fn Grammar.readings(self, subject: Thing, verb: Verb, rest: Str) -> List<Clue> {
     objects.append(@pairs(choices, " or ", verb.role))
   }
 
-  if verb.role is :house and ends.has(rest) { objects.push(@end_houses) }
+  if verb.role is :home | :end and ends.has(rest) { objects.push(@end_houses) }
 
   var clues = objects.map(pair => verb.clue(subject, pair))
   if not verb.is_denied and rest.strip_prefix("neither ") is some(choices) {

@@ -166,15 +166,49 @@ test "other names that look like positions keep their meaning" {
   expect grammar.parse("Last lives in the last house") == Clue(1, :same_house, fourth)
 }
 
+test "a house or a position can be the subject" {
+  expect read("The red house is directly right of the white house.")
+    == Clue(red, :just_right_of, white)
+  expect read("The last house isn't next to the cat owner.")
+    == Clue(fourth, :next_to, cat).opposite()
+  expect read("The blue house is at one end.") == either(blue, :same_house, red, white)
+  expect read("The red house is the second house.") == Clue(red, :same_house, second)
+  expect read("The red house is neither the first house nor the last house.")
+    == either(red, :same_house, first, fourth).opposite()
+}
+
+test "a house isn't someone, and someone isn't a house" {
+  expect read(
+    each("The red house owns the cat", "The red house lives next to Ann")
+  ) fails SentenceProblem.unknown_subject
+  expect read("The purple house is next to Ann") fails SentenceProblem.unknown_house
+  expect read(
+    each(
+      "The red house is the baker",
+      "The red house is at the first house",
+      "The red house is one end",
+      "Ann is the first house",
+      "Ann is next to the baker",
+    )
+  ) fails SentenceProblem.unknown_object
+}
+
+test "people who share their names with houses are still the ones meant" {
+  grammar =
+    grammar_of(["Red, Green, C, D", "red, green, 3, 4", "cat, dog, fish, owl", "w, x, y, z"])
+  expect grammar.parse("Red is not Green") == Clue(0, :same_house, 1).opposite()
+  expect grammar.parse("The red house is not green") == Clue(5, :same_house, 6).opposite()
+}
+
 fn reader_of(lists: Lists) -> Grammar { Grammar(Cast.of(lists) else panic("a list is wrong")) }
 
 test "every way to name a thing names that thing, wherever it can stand" {
   lists = english.plain_lists(each(4, 5))
   (reader, model) = (reader_of(lists), English(lists))
-  subjects = model.phrases(:someone)
-  takes = each(english.Takes.all)
-  verb = english.verbs.first_where(each => each.takes == takes) else panic("no verb takes that")
-  objects = model.phrases(takes)
+  (subject, takes) = each(Set.of(english.verbs.map(verb => (verb.subject, verb.takes))).keys())
+  verb = english.verbs.first_where(each => each.subject == subject and each.takes == takes)
+    else panic("no verb takes that")
+  (subjects, objects) = (model.phrases(subject), model.phrases(takes))
   for at in 0..max(subjects.size, objects.size) {
     for ending in model.endings(
       verb,
@@ -193,7 +227,8 @@ test "every verb means what it says, with every ending" {
   for at, verb in english.verbs {
     objects = model.phrases(verb.takes)
     for ending in model.endings(verb, objects[0], objects[objects.size - 1]) {
-      (words, clue) = english.sentence(model.phrases(:someone)[at], verb, ending)
+      subjects = model.phrases(verb.subject)
+      (words, clue) = english.sentence(subjects[at % subjects.size], verb, ending)
       expect reader.parse(words) == clue
     }
   }
@@ -257,7 +292,7 @@ test "a garbled sentence is refused, unless it's another clue" (is_five: Bool, s
 // Each of these is, or has, a word of the patterns.
 const awkward_names: List<Text> = [
   "x", "y", "is", "not x", "either x", "neither x", "x or y", "x nor y", "the x", "x owner",
-  "x house", "one end", "x is y", "x owns", "first", "the last", "middle house",
+  "x house", "one end", "x is y", "x owns", "first", "the last", "middle house", "next to x",
 ]
 
 test "whatever the names, a sentence is read just when it has one meaning" (
