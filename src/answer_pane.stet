@@ -16,7 +16,7 @@ pub fn draw(edit frame: Frame, title: Str, names: Cast, answer: Arrangement, oth
   frame.put(0, 0, "─".repeat(frame.columns), Style { dim: true })
   frame.put(0, 0, "{title} ", Style { bold: true })
   widths = column_widths(names, frame.columns)
-  for row, person in Kind.person.things(names.house_count) {
+  for row, person in Kind.person.things(names.row.house_count) {
     var column = 0
     for at, kind in puzzle.named_kinds {
       thing = answer.housemate(person, kind)

@@ -1,6 +1,6 @@
 // The names of a puzzle's people, houses, pets and jobs.
 import unicode
-import ./puzzle { HouseCount, Kind, Thing }
+import ./puzzle { HouseCount, Kind, Row, Thing }
 
 pub table heading(kind: Kind) -> Str {
   :person   => "People"
@@ -22,7 +22,7 @@ pub const ordinals: List<Text> = ["first", "second", "third", "fourth", "fifth"]
 const position_names: List<Text> = ["1st", "2nd", "3rd", "4th", "5th"]
 
 // `lists` is in the order of the kinds.
-pub type Cast { pub readonly house_count: HouseCount, lists: List<List<Text>> }
+pub type Cast { pub readonly row: Row, lists: List<List<Text>> }
 
 // Returns none unless there's a list for each named kind, and all are as long.
 pub fn Cast.of(take lists: List<List<Text>>) -> Cast? {
@@ -30,7 +30,7 @@ pub fn Cast.of(take lists: List<List<Text>>) -> Cast? {
   house_count = try HouseCount.of(lists[0].size)
   if lists.any(names => names.size != house_count) { return none }
   lists.push(copy position_names[..house_count])
-  Cast { house_count, lists }
+  Cast { row: Row { house_count, order: :listed }, lists }
 }
 
 pub fn Cast.name(self, thing: Thing) -> Str {

@@ -1,40 +1,38 @@
 // The questions that a designer asks about her clues. Each comes down to asking the solver whether
 // some list of clues has an answer.
-import ./puzzle { Arrangement, Clue, HouseCount, Kind, is_answer, is_true, thing_count }
+import ./puzzle { Arrangement, Clue, Kind, Row, is_answer, is_true, thing_count }
 import ./solver
 
 pub type Answers = no_answer | one(Arrangement) | several(Arrangement, Arrangement)
 
-pub spec fn has_answer(house_count: Int, clues: [Clue?]) -> Bool {
-  any arrangement: Arrangement { is_answer(house_count, clues, arrangement) }
+pub spec fn has_answer(row: Row, clues: [Clue?]) -> Bool {
+  any arrangement: Arrangement { is_answer(row, clues, arrangement) }
 }
 
-pub spec fn is_only_answer(house_count: Int, clues: [Clue?], answer: Arrangement) -> Bool {
-  is_answer(house_count, clues, answer) and every other: Arrangement {
-    if is_answer(house_count, clues, other) { other == answer }
+pub spec fn is_only_answer(row: Row, clues: [Clue?], answer: Arrangement) -> Bool {
+  is_answer(row, clues, answer) and every other: Arrangement {
+    if is_answer(row, clues, other) { other == answer }
   }
 }
 
-pub spec fn is_implied(house_count: Int, clues: [Clue?], fact: Clue) -> Bool {
+pub spec fn is_implied(row: Row, clues: [Clue?], fact: Clue) -> Bool {
   every arrangement: Arrangement {
-    if is_answer(house_count, clues, arrangement) { is_true(fact, arrangement) }
+    if is_answer(row, clues, arrangement) { is_true(fact, arrangement) }
   }
 }
 
 // Without any one of the clues, the fact wouldn't follow.
-pub spec fn needs_each(house_count: Int, clues: [Clue?], fact: Clue) -> Bool {
+pub spec fn needs_each(row: Row, clues: [Clue?], fact: Clue) -> Bool {
   every line in 0..clues.size {
-    if clues[line] is not none {
-      not is_implied(house_count, clues.with_item_at(line, none), fact)
-    }
+    if clues[line] is not none { not is_implied(row, clues.with_item_at(line, none), fact) }
   }
 }
 
 // Removing the line leaves the same answers.
-pub spec fn adds_nothing(house_count: Int, clues: [Clue?], line: Int) -> Bool {
+pub spec fn adds_nothing(row: Row, clues: [Clue?], line: Int) -> Bool {
   0 <= line < clues.size and every arrangement: Arrangement {
-    is_answer(house_count, clues.with_item_at(line, none), arrangement)
-      == is_answer(house_count, clues, arrangement)
+    is_answer(row, clues.with_item_at(line, none), arrangement)
+      == is_answer(row, clues, arrangement)
   }
 }
 
@@ -44,35 +42,32 @@ pub spec fn is_part_of(some_clues: [Clue?], clues: [Clue?]) -> Bool {
     and every line in 0..clues.size { some_clues[line] is none or some_clues[line] == clues[line] }
 }
 
-pub fn answers(house_count: HouseCount, clues: [Clue?]) -> Answers {
+pub fn answers(row: Row, clues: [Clue?]) -> Answers {
   claim match result {
-    :no_answer => not has_answer(house_count, clues)
-    :one(answer) => is_only_answer(house_count, clues, answer)
-    :several(first, second) => first != second
-      and is_answer(house_count, clues, first)
-      and is_answer(house_count, clues, second)
+    :no_answer => not has_answer(row, clues)
+    :one(answer) => is_only_answer(row, clues, answer)
+    :several(first, second) =>
+      first != second and is_answer(row, clues, first) and is_answer(row, clues, second)
   }
 
-  first = solver.find(house_count, clues) else return :no_answer
+  first = solver.find(row, clues) else return :no_answer
 
   // Any other answer has some thing in another house.
   for thing in 0..thing_count {
     stays = Clue(thing, :same_house, Kind.position.thing(first.places[thing]))
-    if counterexample(house_count, clues, stays) is some(second) { return :several(first, second) }
+    if counterexample(row, clues, stays) is some(second) { return :several(first, second) }
   }
 
   :one(first)
 }
 
 // Returns an answer in which the fact is false.
-fn counterexample(house_count: HouseCount, clues: [Clue?], fact: Clue) -> Arrangement? {
-  claim if result is some(found) {
-    is_answer(house_count, clues, found) and not is_true(fact, found)
-  }
+fn counterexample(row: Row, clues: [Clue?], fact: Clue) -> Arrangement? {
+  claim if result is some(found) { is_answer(row, clues, found) and not is_true(fact, found) }
 
-  claim if result is none { is_implied(house_count, clues, fact) }
+  claim if result is none { is_implied(row, clues, fact) }
 
-  solver.find(house_count, supposing_not(clues, fact))
+  solver.find(row, supposing_not(clues, fact))
 }
 
 fn supposing_not(clues: [Clue?], fact: Clue) -> List<Clue?> {
@@ -83,33 +78,31 @@ fn supposing_not(clues: [Clue?], fact: Clue) -> List<Clue?> {
   all
 }
 
-pub fn follows(house_count: HouseCount, clues: [Clue?], fact: Clue) -> Bool {
-  claim result == is_implied(house_count, clues, fact)
+pub fn follows(row: Row, clues: [Clue?], fact: Clue) -> Bool {
+  claim result == is_implied(row, clues, fact)
 
-  counterexample(house_count, clues, fact) is none
+  counterexample(row, clues, fact) is none
 }
 
 // Returns each pairing that's true in every answer, and the opposite of each that's true in none.
-pub fn known_facts(house_count: HouseCount, clues: [Clue?]) -> List<Clue>? {
-  claim (result is not none) == has_answer(house_count, clues)
+pub fn known_facts(row: Row, clues: [Clue?]) -> List<Clue>? {
+  claim (result is not none) == has_answer(row, clues)
   claim if result is some(facts) {
-    every fact in facts { is_implied(house_count, clues, fact) }
+    every fact in facts { is_implied(row, clues, fact) }
   }
 
   claim if result is some(facts) {
-    every pairing in puzzle.pairings(house_count) {
-      (if is_implied(house_count, clues, pairing) { facts.has(pairing) })
-        and (if is_implied(house_count, clues, pairing.opposite()) {
-          facts.has(pairing.opposite())
-        })
+    every pairing in puzzle.pairings(row) {
+      (if is_implied(row, clues, pairing) { facts.has(pairing) })
+        and (if is_implied(row, clues, pairing.opposite()) { facts.has(pairing.opposite()) })
     }
   }
 
-  example = try solver.find(house_count, clues)
+  example = try solver.find(row, clues)
   var facts = List<Clue>()
-  for pairing in puzzle.pairings(house_count) {
+  for pairing in puzzle.pairings(row) {
     fact = if solver.holds(pairing, example) { pairing } else { pairing.opposite() }
-    if follows(house_count, clues, fact) { facts.push(fact) }
+    if follows(row, clues, fact) { facts.push(fact) }
   }
 
   facts
@@ -124,37 +117,37 @@ pub fn without_line(clues: [Clue?], line: Size) -> List<Clue?> {
   others
 }
 
-pub fn is_redundant(house_count: HouseCount, clues: [Clue?], line: Size) -> Bool {
+pub fn is_redundant(row: Row, clues: [Clue?], line: Size) -> Bool {
   require line < clues.size
-  claim result == (clues[line] is not none and adds_nothing(house_count, clues, line))
+  claim result == (clues[line] is not none and adds_nothing(row, clues, line))
 
-  clues[line] is some(clue) and follows(house_count, without_line(clues, line), clue)
+  clues[line] is some(clue) and follows(row, without_line(clues, line), clue)
 }
 
 // Blanks out every clue that a conflict doesn't need. Of several conflicts, this keeps the one that
 // ends first.
-pub fn conflict(house_count: HouseCount, clues: [Clue?]) -> List<Clue?> {
-  proved require not has_answer(house_count, clues)
-  claim is_part_of(result, clues) and not has_answer(house_count, result)
+pub fn conflict(row: Row, clues: [Clue?]) -> List<Clue?> {
+  proved require not has_answer(row, clues)
+  claim is_part_of(result, clues) and not has_answer(row, result)
   claim every line in 0..result.size {
-    if result[line] is not none { has_answer(house_count, result.with_item_at(line, none)) }
+    if result[line] is not none { has_answer(row, result.with_item_at(line, none)) }
   }
 
   // There's no conflict among the clues above any line that's kept.
   claim every line in 0..result.size {
-    if result[line] is not none { has_answer(house_count, clues[..line]) }
+    if result[line] is not none { has_answer(row, clues[..line]) }
   }
 
   var kept = copy clues
   for line in reverse 0..clues.size {
     // One pass is enough, since a clue that was needed is still needed after others have gone.
     invariant every done in line..kept.size {
-      if kept[done] is not none { has_answer(house_count, kept.with_item_at(done, none)) }
+      if kept[done] is not none { has_answer(row, kept.with_item_at(done, none)) }
     }
 
     if kept[line] is none { continue }
     fewer = without_line(kept, line)
-    if solver.find(house_count, fewer) is none { kept = fewer }
+    if solver.find(row, fewer) is none { kept = fewer }
   }
 
   kept
@@ -162,19 +155,15 @@ pub fn conflict(house_count: HouseCount, clues: [Clue?]) -> List<Clue?> {
 
 // Blanks out every clue that isn't needed to show the fact, keeping earlier ones where there's a
 // choice. Returns none if the fact doesn't follow.
-pub fn reasons(house_count: HouseCount, clues: [Clue?], fact: Clue) -> List<Clue?>? {
-  claim (result is not none) == is_implied(house_count, clues, fact)
-  claim if result is some(kept) {
-    is_part_of(kept, clues) and is_implied(house_count, kept, fact)
-  }
+pub fn reasons(row: Row, clues: [Clue?], fact: Clue) -> List<Clue?>? {
+  claim (result is not none) == is_implied(row, clues, fact)
+  claim if result is some(kept) { is_part_of(kept, clues) and is_implied(row, kept, fact) }
 
   // Clues that conflict imply anything, and no caller asks about those.
-  claim if result is some(kept) and has_answer(house_count, clues) {
-    needs_each(house_count, kept, fact)
-  }
+  claim if result is some(kept) and has_answer(row, clues) { needs_each(row, kept, fact) }
 
-  if not follows(house_count, clues, fact) { return none }
-  kept = conflict(house_count, supposing_not(clues, fact))
+  if not follows(row, clues, fact) { return none }
+  kept = conflict(row, supposing_not(clues, fact))
   copy kept[..clues.size]
 }
 

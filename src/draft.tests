@@ -6,7 +6,7 @@ const ann_owns_cat = Line.clue(Clue(0, :same_house, 10))
 
 test "each line is a title, a list, a clue, blank or unrecognized" {
   draft = parse("Title: Elm Row\n{samples.lists}\n  # Pets: later\nAnn owns the cat.\nHello: there")
-  expect draft.cast?.house_count == 4
+  expect draft.cast?.row.house_count == 4
   expect draft.lines == [
     :title,
     :list,

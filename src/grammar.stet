@@ -85,10 +85,16 @@ pub type Grammar {
 }
 
 pub fn Grammar.new(names: Cast) -> Grammar {
-  end_houses = (Kind.house.thing(0), Kind.house.thing(names.house_count - 1))
-  var grammar = Grammar { names: [], phrases: Map(), end_houses, house_count: names.house_count }
+  end_houses = (Kind.house.thing(0), Kind.house.thing(names.row.house_count - 1))
+  var grammar = Grammar {
+    names: [],
+    phrases: Map(),
+    end_houses,
+    house_count: names.row.house_count,
+  }
+
   for kind in puzzle.named_kinds {
-    for thing in kind.things(names.house_count) {
+    for thing in kind.things(names.row.house_count) {
       name = key(names.name(thing))
       grammar.names.push(name)
       grammar.learn(thing, name)
@@ -96,8 +102,8 @@ pub fn Grammar.new(names: Cast) -> Grammar {
   }
 
   // A house that's named for a position takes that word from it.
-  houses = Kind.house.things(names.house_count).map(house => key(names.name(house)))
-  for (word, place) in positions(names.house_count) {
+  houses = Kind.house.things(names.row.house_count).map(house => key(names.name(house)))
+  for (word, place) in positions(names.row.house_count) {
     if not house_phrases(word).any(phrase => houses.has(phrase)) {
       grammar.learn(Kind.position.thing(place), word)
     }

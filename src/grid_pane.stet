@@ -17,29 +17,30 @@ pub fn rows_needed(house_count: HouseCount, bands: Size) -> Int {
 
 // Draws as many bands as fit. The first, for the people, is always drawn.
 pub fn draw(edit frame: Frame, names: Cast, found: Insight) {
-  count = names.house_count
-  bands = ((frame.rows - min_heading_rows) / (count + 1)).clamp(1, puzzle.subject_kinds.size)
+  count = names.row.house_count
+  bands =
+    ((frame.rows - min_heading_rows) / (count + 1)).clamp(1, puzzle.subject_kinds(:listed).size)
   spare_rows = max(frame.rows - rows_needed(count, bands), 0)
-  columns = things_of(Kind.person.partners(), count)
-  heading_rows = min(min_heading_rows + spare_rows, widest(names, Kind.person.partners()))
+  columns = things_of(Kind.person.partners(:listed), count)
+  heading_rows = min(min_heading_rows + spare_rows, widest(names, Kind.person.partners(:listed)))
 
   block_width = 2 * count
-  room = max(frame.columns - Kind.person.partners().size * block_width, 0)
-  label_width = min(widest(names, puzzle.subject_kinds) + 1, room)
+  room = max(frame.columns - Kind.person.partners(:listed).size * block_width, 0)
+  label_width = min(widest(names, puzzle.subject_kinds(:listed)) + 1, room)
   for at, thing in columns {
     heading =
       names.short_name(thing, heading_rows, (name, rows) => unicode.first_graphemes(name, rows))
     draw_heading(edit frame, label_width + 1 + 2 * at, heading_rows, heading)
   }
 
-  for band, kind in puzzle.subject_kinds[..bands] {
+  for band, kind in puzzle.subject_kinds(:listed)[..bands] {
     top = heading_rows + band * (count + 1)
-    blocks = "┼{"─".repeat(block_width - 1)}".repeat(kind.partners().size)
+    blocks = "┼{"─".repeat(block_width - 1)}".repeat(kind.partners(:listed).size)
     frame.put(0, top, "{"─".repeat(label_width)}{blocks}", faint)
     for at, subject in kind.things(count) {
       row = top + 1 + at
       frame.put(0, row, names.short_name(subject, label_width, tui.truncate), Style {})
-      for position, object in things_of(kind.partners(), count) {
+      for position, object in things_of(kind.partners(:listed), count) {
         column = label_width + 2 * position
         if position % count == 0 { frame.put(column, row, "│", faint) }
         (sign, style) = square(found, Clue(subject, :same_house, object))

@@ -13,7 +13,7 @@ pub fn of(state: App) -> Text? {
 
   // The table that's written is of the puzzle's one answer.
   claim before answer_table(names, answer) {
-    deduce.is_only_answer(names.house_count, state.review.draft.clues(), answer)
+    deduce.is_only_answer(names.row, state.review.draft.clues(), answer)
   }
 
   :finished(answer) = state.review.verdict else return none
@@ -22,7 +22,7 @@ pub fn of(state: App) -> Text? {
   sources = text.split('\n').list()
   clues = state.review.draft.clues()
   clue_lines = deduce.lines_of(clues)
-  steps = hints.suggest(names.house_count, clues, answer)
+  steps = hints.suggest(names.row, clues, answer)
 
   sections: List<Text> = [
     title(state.review.draft, sources),
@@ -46,14 +46,14 @@ fn title(read: draft.Draft, sources: [Str]) -> Text {
 
 fn introduction(names: Cast) -> Text {
   var text = """
-    {if names.house_count == 4 { "Four" } else { "Five" }} people live in a row of houses, which are listed from left to right.
+    {if names.row.house_count == 4 { "Four" } else { "Five" }} people live in a row of houses, which are listed from left to right.
     Each person has a different house, pet and job. "Left of" and "right of" mean
     at any distance, unless a clue says "directly".
     "Or" means at least one of the two, and perhaps both. With "not", it means neither.
 
     """
   for kind in puzzle.named_kinds {
-    list = kind.things(names.house_count).map(thing => names.name(thing)).join(", ")
+    list = kind.things(names.row.house_count).map(thing => names.name(thing)).join(", ")
     text.add("\n{cast.heading(kind)}: {list}")
   }
 
@@ -68,11 +68,7 @@ fn numbered_list(items: [Text]) -> Text {
 
 fn hint_list(names: Cast, steps: [Hint], clue_lines: [Size], answer: Arrangement) -> Text {
   // The closing sentence is only true of hints that leave one answer.
-  proved require deduce.is_only_answer(
-    names.house_count,
-    steps.map(hint => some(hint.fact)),
-    answer,
-  )
+  proved require deduce.is_only_answer(names.row, steps.map(hint => some(hint.fact)), answer)
 
   "{numbered_list(steps.map(hint => hint_text(names, hint, clue_lines)))}\nThe rest follows by elimination."
 }
@@ -94,7 +90,7 @@ fn numbers_of(cited: [Clue?], clue_lines: [Size]) -> List<Size> {
 
 fn answer_table(names: Cast, answer: Arrangement) -> Text {
   var rows: List<List<Text>> = [["House", "Person", "Pet", "Job"]]
-  for house in Kind.house.things(names.house_count) {
+  for house in Kind.house.things(names.row.house_count) {
     rows.push(
       [Kind.house, :person, :pet, :job].map(kind => copy names.name(answer.housemate(house, kind)))
     )

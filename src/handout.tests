@@ -1,6 +1,6 @@
 import ./english { English }
 import ./model { Idea }
-import ./puzzle { Clue, HouseCount }
+import ./puzzle { Clue, Row }
 import ./samples
 
 test "a puzzle that isn't finished has no handout" {
@@ -72,8 +72,8 @@ fn cited(words: Str, items: [Clue?]) -> List<Clue?> {
 }
 
 // Checks each hint as a solver would, and returns what they say.
-fn follow_hints(size: HouseCount, clues: [Clue?], lines: [Text]) -> List<Clue?> {
-  reader = English(english.plain_lists(size))
+fn follow_hints(row: Row, clues: [Clue?], lines: [Text]) -> List<Clue?> {
+  reader = English(english.plain_lists(row.house_count))
   var given = List<Clue?>()
   for line in lines {
     (citation, some(said)) = line.cut_text(": ") else panic("a hint cites nothing")
@@ -83,9 +83,9 @@ fn follow_hints(size: HouseCount, clues: [Clue?], lines: [Text]) -> List<Clue?> 
 
     grounds = cited(clue_part, clues) + cited(hint_part else "", given)
     denial: List<Clue?> = [fact.opposite()]
-    expect not model.has_answer(size, denial + grounds)
+    expect not model.has_answer(row, denial + grounds)
     for at in 0..grounds.size {
-      expect model.has_answer(size, denial + grounds[..at] + grounds[at + 1..])
+      expect model.has_answer(row, denial + grounds[..at] + grounds[at + 1..])
     }
 
     given.push(fact)
@@ -98,8 +98,10 @@ test "someone with only the handout can follow its hints to its answer" (
   ideas: List<Idea?>,
   seed: u32,
 ) {
-  (size, count_word) = each((HouseCount(4), "Four"), (HouseCount(5), "Five"))
-  by_line = model.finished(size, ideas.first_items(12), seed)
+  row = each(model.listed_four, model.listed_five)
+  size = row.house_count
+  count_word = if size == 4 { "Four" } else { "Five" }
+  by_line = model.finished(row, ideas.first_items(12), seed)
   lines = english.write_out(size, by_line, seed)
   text = of(App(lines.join("\n"))) else panic("it isn't finished")
   [_, opening, lists, clue_part, hint_part, answer_part] =
@@ -108,15 +110,15 @@ test "someone with only the handout can follow its hints to its answer" (
   expect unnumbered(clue_part.lines()[1..]) == lines[4..].filter(line => not line.starts_with("#"))
 
   hint_lines = hint_part.trim_suffix("\nThe rest follows by elimination.").lines()[1..]
-  given = follow_hints(size, by_line.filter(line => line is not none), unnumbered(hint_lines))
-  answer = model.intended(size, seed)
-  expect model.answers(size, given, limit: 2) == [answer]
+  given = follow_hints(row, by_line.filter(line => line is not none), unnumbered(hint_lines))
+  answer = model.intended(row, seed)
+  expect model.answers(row, given, limit: 2) == [answer]
 
   rows = answer_part.lines()[2..]
   expect rows.size == size
-  for place, row in rows {
+  for place, line in rows {
     [person, house, pet, job] = english.household(size, answer, place) else panic("it's not proper")
-    expect row.words().list().join(" ") == "{house} {person} {pet} {job}"
+    expect line.words().list().join(" ") == "{house} {person} {pet} {job}"
   }
 }
 

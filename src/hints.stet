@@ -1,6 +1,6 @@
 // Suggests an order in which to give away a finished puzzle's answer.
 import ./deduce { is_implied, is_only_answer, is_part_of, needs_each }
-import ./puzzle { Arrangement, Clue, HouseCount, is_true }
+import ./puzzle { Arrangement, Clue, Row, is_true }
 import ./solver
 
 // The two lists are the earlier hints' facts and the puzzle's clues, each with those that this hint
@@ -8,12 +8,12 @@ import ./solver
 pub data Hint { fact: Clue, from_hints: List<Clue?>, from_clues: List<Clue?> }
 
 // The hint is news, it follows from what it cites, and none of that can be left out.
-spec fn is_sound(hint: Hint, house_count: Int, earlier: [Clue?], clues: [Clue?]) -> Bool {
+spec fn is_sound(hint: Hint, row: Row, earlier: [Clue?], clues: [Clue?]) -> Bool {
   is_part_of(hint.from_hints, earlier)
     and is_part_of(hint.from_clues, clues)
-    and not is_implied(house_count, earlier, hint.fact)
-    and is_implied(house_count, hint.from_hints + hint.from_clues, hint.fact)
-    and needs_each(house_count, hint.from_hints + hint.from_clues, hint.fact)
+    and not is_implied(row, earlier, hint.fact)
+    and is_implied(row, hint.from_hints + hint.from_clues, hint.fact)
+    and needs_each(row, hint.from_hints + hint.from_clues, hint.fact)
 }
 
 fn cited(lines: [Clue?]) -> Size { lines.count(line => line is not none) }
@@ -25,21 +25,20 @@ spec fn is_as_easy(hint: Hint, other: Hint) -> Bool {
 }
 
 // Each hint is a match that the earlier ones don't give away.
-pub fn suggest(house_count: HouseCount, clues: [Clue?], answer: Arrangement) -> List<Hint> {
-  proved require is_only_answer(house_count, clues, answer)
+pub fn suggest(row: Row, clues: [Clue?], answer: Arrangement) -> List<Hint> {
+  proved require is_only_answer(row, clues, answer)
   claim terminates
   claim every at, hint in result {
     is_true(hint.fact, answer)
-      and is_sound(hint, house_count, result[..at].map(earlier => some(earlier.fact)), clues)
+      and is_sound(hint, row, result[..at].map(earlier => some(earlier.fact)), clues)
   }
 
   // The rest follows by elimination: the hints leave one answer, without the help of any clue.
-  claim is_only_answer(house_count, result.map(hint => some(hint.fact)), answer)
+  claim is_only_answer(row, result.map(hint => some(hint.fact)), answer)
 
-  matches = matches_in(house_count, answer)
+  matches = matches_in(row, answer)
   var hints = List<Hint>()
-  while easiest(house_count, matches, hints.map(earlier => some(earlier.fact)), clues)
-      is some(hint) {
+  while easiest(row, matches, hints.map(earlier => some(earlier.fact)), clues) is some(hint) {
     decreases untold(matches, hints)
 
     // A hint is news, so no match is told twice.
@@ -66,25 +65,28 @@ proof fn one_more_told(facts: [Clue], hints: [Hint], hint: Hint) {
 }
 
 // The pairings that are true of the answer. No other arrangement has them all.
-fn matches_in(house_count: HouseCount, answer: Arrangement) -> List<Clue> {
-  proved require puzzle.is_proper(house_count, answer)
+fn matches_in(row: Row, answer: Arrangement) -> List<Clue> {
+  proved require puzzle.is_proper(row, answer)
   claim every fact in result { is_true(fact, answer) }
   claim every other: Arrangement {
-    if puzzle.is_proper(house_count, other) and every fact in result { is_true(fact, other) } {
+    if puzzle.is_proper(row, other) and every fact in result { is_true(fact, other) } {
       other == answer
     }
   }
 
-  all = puzzle.pairings(house_count)
+  all = puzzle.pairings(row)
   matches = all.filter(pairing => solver.holds(pairing, answer))
+  spec fixed_kind = if row.order is :listed { puzzle.Kind.house } else { puzzle.Kind.position }
   prove every thing: puzzle.Thing {
-    if puzzle.is_listed(house_count, thing) and puzzle.kind_of(thing) is not :house | :position {
-      matches.has(Clue(thing, :same_house, puzzle.Kind.house.thing(answer.places[thing])))
+    if puzzle.is_listed(row.house_count, thing)
+        and puzzle.kind_of(thing) != fixed_kind
+        and puzzle.kind_of(thing) is not :position {
+      matches.has(Clue(thing, :same_house, fixed_kind.thing(answer.places[thing])))
     }
   }
 
   prove every other: Arrangement {
-    if puzzle.is_proper(house_count, other) and every fact in matches { is_true(fact, other) } {
+    if puzzle.is_proper(row, other) and every fact in matches { is_true(fact, other) } {
       every thing in 0..puzzle.thing_count { other.places[thing] == answer.places[thing] }
     }
   }
@@ -93,25 +95,25 @@ fn matches_in(house_count: HouseCount, answer: Arrangement) -> List<Clue> {
 }
 
 // Picks the new fact that takes the fewest clues, and then the fewest earlier hints.
-fn easiest(house_count: HouseCount, facts: [Clue], earlier: [Clue?], clues: [Clue?]) -> Hint? {
-  proved require deduce.has_answer(house_count, earlier + clues)
-  proved require every fact in facts { is_implied(house_count, clues, fact) }
+fn easiest(row: Row, facts: [Clue], earlier: [Clue?], clues: [Clue?]) -> Hint? {
+  proved require deduce.has_answer(row, earlier + clues)
+  proved require every fact in facts { is_implied(row, clues, fact) }
   claim if result is some(hint) {
-    facts.has(hint.fact) and is_sound(hint, house_count, earlier, clues)
+    facts.has(hint.fact) and is_sound(hint, row, earlier, clues)
   } else {
-    every fact in facts { is_implied(house_count, earlier, fact) }
+    every fact in facts { is_implied(row, earlier, fact) }
   }
 
   claim every fact in facts {
-    if result is some(hint) and hint_for(house_count, fact, earlier, clues) returns some(other) {
+    if result is some(hint) and hint_for(row, fact, earlier, clues) returns some(other) {
       is_as_easy(hint, other)
     }
   }
 
-  candidates = facts.filter_map(fact => hint_for(house_count, fact, earlier, clues))
+  candidates = facts.filter_map(fact => hint_for(row, fact, earlier, clues))
   prove every hint in candidates { facts.has(hint.fact) }
   prove every fact in facts {
-    if hint_for(house_count, fact, earlier, clues) returns some(other) { candidates.has(other) }
+    if hint_for(row, fact, earlier, clues) returns some(other) { candidates.has(other) }
   }
 
   least_effort(candidates)
@@ -127,18 +129,18 @@ fn least_effort(hints: [Hint]) -> Hint? {
   hints.min_by(hint => (cited(hint.from_clues), cited(hint.from_hints)))
 }
 
-fn hint_for(house_count: HouseCount, fact: Clue, earlier: [Clue?], clues: [Clue?]) -> Hint? {
-  proved require deduce.has_answer(house_count, earlier + clues)
-  proved require is_implied(house_count, clues, fact)
+fn hint_for(row: Row, fact: Clue, earlier: [Clue?], clues: [Clue?]) -> Hint? {
+  proved require deduce.has_answer(row, earlier + clues)
+  proved require is_implied(row, clues, fact)
   claim if result is some(hint) {
-    hint.fact == fact and is_sound(hint, house_count, earlier, clues)
+    hint.fact == fact and is_sound(hint, row, earlier, clues)
   } else {
-    is_implied(house_count, earlier, fact)
+    is_implied(row, earlier, fact)
   }
 
-  if deduce.follows(house_count, earlier, fact) { return none }
+  if deduce.follows(row, earlier, fact) { return none }
 
   // The hints come first, so that they're used in place of the clues that led to them.
-  kept = try deduce.reasons(house_count, earlier + clues, fact)
+  kept = try deduce.reasons(row, earlier + clues, fact)
   Hint { fact, from_hints: copy kept[..earlier.size], from_clues: copy kept[earlier.size..] }
 }

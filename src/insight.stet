@@ -18,7 +18,7 @@ pub fn Insight.knows(self, fact: Clue) -> Bool { @known is some(facts) and facts
 pub fn at_line(reviewed: Review, line: Size) -> Insight {
   claim terminates
   claim if reviewed.draft.cast is some(names) {
-    result.known == deduce.known_facts(names.house_count, reviewed.draft.clues()[..line + 1])
+    result.known == deduce.known_facts(names.row, reviewed.draft.clues()[..line + 1])
   } else {
     result.known is none
   }
@@ -28,7 +28,7 @@ pub fn at_line(reviewed: Review, line: Size) -> Insight {
     every fact: Clue {
       result.gained.has(fact)
         == (facts.has(fact)
-          and not deduce.is_implied(names.house_count, reviewed.draft.clues()[..line], fact))
+          and not deduce.is_implied(names.row, reviewed.draft.clues()[..line], fact))
     }
   }
 
@@ -37,7 +37,7 @@ pub fn at_line(reviewed: Review, line: Size) -> Insight {
       and reviewed.draft.cast is some(names)
       and reviewed.draft.clues()[line] is some(clue) {
     not result.reasons.has(line) and every arrangement: puzzle.Arrangement {
-      if puzzle.is_proper(names.house_count, arrangement) and every cited in result.reasons {
+      if puzzle.is_proper(names.row, arrangement) and every cited in result.reasons {
         reviewed.draft.lines.get(cited) is some(:clue(reason))
           and puzzle.is_true(reason, arrangement)
       } {
@@ -48,16 +48,16 @@ pub fn at_line(reviewed: Review, line: Size) -> Insight {
 
   names = reviewed.draft.cast else return Insight {}
   clues = reviewed.draft.clues()
-  known = deduce.known_facts(names.house_count, clues[..line + 1])
+  known = deduce.known_facts(names.row, clues[..line + 1])
   clue = clues[line] else return Insight { known }
 
   var found = Insight { known }
   if known is some(facts) {
-    found.gained = facts.filter(fact => not deduce.follows(names.house_count, clues[..line], fact))
+    found.gained = facts.filter(fact => not deduce.follows(names.row, clues[..line], fact))
   }
 
   if reviewed.marks[line] is :redundant {
-    kept = deduce.reasons(names.house_count, deduce.without_line(clues, line), clue)
+    kept = deduce.reasons(names.row, deduce.without_line(clues, line), clue)
       else panic("a redundant clue follows from the others")
     found.reasons = deduce.lines_of(kept)
   }

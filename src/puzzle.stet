@@ -7,6 +7,12 @@ pub const thing_count = 5 * max_houses
 // A puzzle has as many people, pets and jobs as it has houses.
 pub type HouseCount = Int where 4 <= it <= max_houses
 
+// Whether the houses stand as they're listed, or their order is part of the answer.
+pub type Order = listed | hidden
+
+// All that solving needs to know about a puzzle, apart from its clues.
+pub data Row { house_count: HouseCount, order: Order }
+
 // A position in the row of houses, from the left, or in one of the designer's lists.
 pub type Place = Int where 0 <= it < max_houses
 
@@ -32,7 +38,7 @@ pub fn Kind.things(self, house_count: HouseCount) -> List<Thing> {
 pub fn kind_of(thing: Thing) -> Kind { Kind.all[thing / max_houses] }
 pub fn index_of(thing: Thing) -> Place { thing % max_houses }
 
-// Which house each thing is in.
+// Where each thing is, counted from the left.
 pub data Arrangement { places: [Place; thing_count] }
 
 // Returns the thing of this kind that's in the same house.
@@ -66,25 +72,36 @@ pub fn Clue.opposite(self) -> Clue { Clue { ..self, is_denied: not @is_denied } 
 
 pub fn Clue.things(self) -> [Thing; 3] { [@subject, @object, @alternative] }
 
-pub const subject_kinds: List<Kind> = [:person, :job, :pet]
-
-// Each two kinds are paired once, with the more natural subject of a sentence first.
-pub fn Kind.partners(self) -> List<Kind> {
-  match self {
-    :person => [:house, :pet, :job]
-    :job => [:house, :pet]
-    :pet => [:house]
-    :house | :position => []
+// The kinds that have partners.
+pub fn subject_kinds(order: Order) -> List<Kind> {
+  match order {
+    :listed => [:person, :job, :pet]
+    :hidden => [:person, :job, :pet, :house]
   }
 }
 
+// Each two kinds are paired once, with the more natural subject of a sentence first. With a listed
+// order, a position would only repeat its house.
+pub fn Kind.partners(self, order: Order) -> List<Kind> {
+  var kinds: List<Kind> = match self {
+    :person => [:house, :pet, :job]
+    :job => [:house, :pet]
+    :pet => [:house]
+    :house => []
+    :position => return []
+  }
+
+  if order is :hidden { kinds.insert(0, :position) }
+  kinds
+}
+
 // Every way to say that two things of different kinds go together.
-pub fn pairings(house_count: HouseCount) -> List<Clue> {
+pub fn pairings(row: Row) -> List<Clue> {
   claim every a: Thing {
     every b: Thing {
-      if is_listed(house_count, a)
-          and is_listed(house_count, b)
-          and kind_of(a).partners().has(kind_of(b)) {
+      if is_listed(row.house_count, a)
+          and is_listed(row.house_count, b)
+          and kind_of(a).partners(row.order).has(kind_of(b)) {
         result.has(Clue(a, :same_house, b))
       }
     }
@@ -93,28 +110,28 @@ pub fn pairings(house_count: HouseCount) -> List<Clue> {
   // No square is missing, whatever `partners` says.
   claim every a: Thing {
     every b: Thing {
-      if is_listed(house_count, a)
-          and is_listed(house_count, b)
+      if is_listed(row.house_count, a)
+          and is_listed(row.house_count, b)
           and a / max_houses != b / max_houses
-          and a / max_houses != Int(Kind.position)
-          and b / max_houses != Int(Kind.position) {
+          and (row.order is :hidden
+            or kind_of(a) is not :position and kind_of(b) is not :position) {
         result.has(Clue(a, :same_house, b)) or result.has(Clue(b, :same_house, a))
       }
     }
   }
 
-  subjects = things_of(subject_kinds, house_count)
-  subjects.flat_map(subject => pairings_of(subject, house_count))
+  subjects = things_of(subject_kinds(row.order), row.house_count)
+  subjects.flat_map(subject => pairings_of(subject, row))
 }
 
-fn pairings_of(subject: Thing, house_count: HouseCount) -> List<Clue> {
+fn pairings_of(subject: Thing, row: Row) -> List<Clue> {
   claim every b: Thing {
-    if is_listed(house_count, b) and kind_of(subject).partners().has(kind_of(b)) {
+    if is_listed(row.house_count, b) and kind_of(subject).partners(row.order).has(kind_of(b)) {
       result.has(Clue(subject, :same_house, b))
     }
   }
 
-  things_of(kind_of(subject).partners(), house_count)
+  things_of(kind_of(subject).partners(row.order), row.house_count)
     .map(object => Clue(subject, :same_house, object))
 }
 
@@ -131,16 +148,17 @@ pub fn things_of(kinds: [Kind], house_count: HouseCount) -> List<Thing> {
 
 pub spec fn is_listed(house_count: Int, thing: Int) -> Bool { thing % max_houses < house_count }
 
-// The positions and the houses stand in order, and no two things of one kind share a house. In a
-// puzzle of four, the unused fifth things all stay in the unused fifth house.
-pub spec fn is_proper(house_count: Int, arrangement: Arrangement) -> Bool {
+// The positions stand in order, and so do the houses unless their order is hidden. No two things of
+// one kind share a house. In a puzzle of four, the unused fifth things all stay in the unused fifth
+// house.
+pub spec fn is_proper(row: Row, arrangement: Arrangement) -> Bool {
   (every thing in 0..thing_count {
     if thing / max_houses == Int(Kind.position)
-        or thing / max_houses == Int(Kind.house)
-        or thing % max_houses >= house_count {
+        or thing / max_houses == Int(Kind.house) and row.order is :listed
+        or thing % max_houses >= row.house_count {
       arrangement.places[thing] == thing % max_houses
     } else {
-      arrangement.places[thing] < house_count
+      arrangement.places[thing] < row.house_count
     }
   })
     and every a in 0..thing_count {
@@ -171,8 +189,8 @@ pub spec fn is_true(clue: Clue, arrangement: Arrangement) -> Bool {
 }
 
 // Clues are listed by line, with none for each line that has no clue.
-pub spec fn is_answer(house_count: Int, clues: [Clue?], arrangement: Arrangement) -> Bool {
-  is_proper(house_count, arrangement) and every line in 0..clues.size {
+pub spec fn is_answer(row: Row, clues: [Clue?], arrangement: Arrangement) -> Bool {
+  is_proper(row, arrangement) and every line in 0..clues.size {
     if clues[line] is some(clue) { is_true(clue, arrangement) }
   }
 }

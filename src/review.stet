@@ -1,7 +1,7 @@
 // The verdict on a draft, and the mark beside each of its lines.
 import ./deduce { adds_nothing, has_answer, is_only_answer }
 import ./draft { Draft }
-import ./puzzle { Arrangement, Clue, is_answer }
+import ./puzzle { Arrangement, Clue, Row, is_answer }
 
 pub type Verdict =
   | needs_lists
@@ -19,29 +19,26 @@ spec fn is_all_read(lines: [draft.Line]) -> Bool {
 }
 
 // What a verdict tells the designer. Only one kind can be right for a draft.
-spec fn is_right(verdict: Verdict, house_count: Int, clues: [Clue?], is_read: Bool) -> Bool {
+spec fn is_right(verdict: Verdict, row: Row, clues: [Clue?], is_read: Bool) -> Bool {
   match verdict {
     :needs_lists => false
     :conflicting(culprits) => deduce.is_part_of(culprits, clues)
-      and not has_answer(house_count, culprits)
+      and not has_answer(row, culprits)
       and every line in 0..culprits.size {
         if culprits[line] is not none {
-          has_answer(house_count, culprits.with_item_at(line, none))
-            and has_answer(house_count, clues[..line])
+          has_answer(row, culprits.with_item_at(line, none)) and has_answer(row, clues[..line])
         }
       }
-    :too_weak(first, second) => first != second
-      and is_answer(house_count, clues, first)
-      and is_answer(house_count, clues, second)
-    :unconfirmed => not is_read
-      and any answer: Arrangement { is_only_answer(house_count, clues, answer) }
-    :finished(answer) => is_read and is_only_answer(house_count, clues, answer)
+    :too_weak(first, second) =>
+      first != second and is_answer(row, clues, first) and is_answer(row, clues, second)
+    :unconfirmed => not is_read and any answer: Arrangement { is_only_answer(row, clues, answer) }
+    :finished(answer) => is_read and is_only_answer(row, clues, answer)
   }
 }
 
 pub fn verdict_on(read: Draft) -> Verdict {
   claim if read.cast is some(names) {
-    is_right(result, names.house_count, read.clues(), is_all_read(read.lines))
+    is_right(result, names.row, read.clues(), is_all_read(read.lines))
   } else {
     result is :needs_lists
   }
@@ -55,8 +52,8 @@ pub fn verdict_on(read: Draft) -> Verdict {
 
   names = read.cast else return :needs_lists
   clues = read.clues()
-  match deduce.answers(names.house_count, clues) {
-    :no_answer => :conflicting(deduce.conflict(names.house_count, clues))
+  match deduce.answers(names.row, clues) {
+    :no_answer => :conflicting(deduce.conflict(names.row, clues))
     :several(first, second) => :too_weak(first, second)
     :one(_) if read.lines.any(line => line is :unrecognized(_)) => :unconfirmed
     :one(answer) => :finished(answer)
@@ -74,7 +71,7 @@ fn mark_of(read: Draft, verdict: Verdict, line: Size) -> Mark {
     == (read.lines[line] is :clue(_)
       and verdict is not :conflicting(_)
       and read.cast is some(names)
-      and adds_nothing(names.house_count, read.clues(), line))
+      and adds_nothing(names.row, read.clues(), line))
 
   if read.lines[line] is :unrecognized(_) { return :unrecognized }
   if read.lines[line] is not :clue(_) { return :unmarked }
@@ -83,7 +80,7 @@ fn mark_of(read: Draft, verdict: Verdict, line: Size) -> Mark {
   }
 
   names = read.cast else return :unmarked
-  if deduce.is_redundant(names.house_count, read.clues(), line) { :redundant } else { :unmarked }
+  if deduce.is_redundant(names.row, read.clues(), line) { :redundant } else { :unmarked }
 }
 
 pub type Review {

@@ -2,7 +2,7 @@
 // that each thing can't be in, and guesses when nothing more can be crossed out.
 import ./places { Places }
 import ./puzzle {
-  Arrangement, Clue, HouseCount, Place, Relation, Thing, is_answer, is_proper, is_true, max_houses,
+  Arrangement, Clue, Place, Relation, Row, Thing, is_answer, is_proper, is_true, max_houses,
   thing_count,
 }
 
@@ -24,44 +24,37 @@ spec fn has_shrunk(board: Board, start: Board) -> Bool {
 }
 
 // Returns the same answer each time it's given the same clues.
-pub fn find(house_count: HouseCount, clues: [Clue?]) -> Arrangement? {
+pub fn find(row: Row, clues: [Clue?]) -> Arrangement? {
   claim terminates
-  claim if result is some(found) { is_answer(house_count, clues, found) }
+  claim if result is some(found) { is_answer(row, clues, found) }
   claim if result is none {
-    every arrangement: Arrangement { not is_answer(house_count, clues, arrangement) }
+    every arrangement: Arrangement { not is_answer(row, clues, arrangement) }
   }
 
   var misses: Misses = [0; thing_count]
-  search(house_count, clues, fresh_board(house_count), edit misses)
+  search(row, clues, fresh_board(row), edit misses)
 }
 
-fn search(
-  house_count: HouseCount,
-  clues: [Clue?],
-  start: Board,
-  edit misses: Misses,
-) -> Arrangement? {
+fn search(row: Row, clues: [Clue?], start: Board, edit misses: Misses) -> Arrangement? {
   decreases weight(start)
-  claim if result is some(found) { is_answer(house_count, clues, found) }
+  claim if result is some(found) { is_answer(row, clues, found) }
   claim if result is none {
     every arrangement: Arrangement {
-      if is_answer(house_count, clues, arrangement) { not allows(start, arrangement) }
+      if is_answer(row, clues, arrangement) { not allows(start, arrangement) }
     }
   }
 
-  board = try narrowed(house_count, clues, start)
-  thing = next_to_guess(board, misses) else return answer_on(house_count, clues, board)
+  board = try narrowed(row, clues, start)
+  thing = next_to_guess(board, misses) else return answer_on(row, clues, board)
   for place in 0..max_houses {
     invariant every arrangement: Arrangement {
-      if is_answer(house_count, clues, arrangement) and allows(board, arrangement) {
+      if is_answer(row, clues, arrangement) and allows(board, arrangement) {
         arrangement.places[thing] >= place
       }
     }
 
     if not places.has(board[thing], place) { continue }
-    if search(house_count, clues, guessed(board, thing, place), edit misses) is some(found) {
-      return found
-    }
+    if search(row, clues, guessed(board, thing, place), edit misses) is some(found) { return found }
 
     misses[thing] += 1
   }
@@ -103,28 +96,31 @@ fn next_to_guess(board: Board, misses: Misses) -> Thing? {
   best
 }
 
-fn is_fixed(house_count: HouseCount, thing: Thing) -> Bool {
-  puzzle.kind_of(thing) is :position | :house or thing % max_houses >= house_count
+fn is_fixed(row: Row, thing: Thing) -> Bool {
+  kind = puzzle.kind_of(thing)
+  kind is :position
+    or kind is :house and row.order is :listed
+    or thing % max_houses >= row.house_count
 }
 
-fn fresh_board(house_count: HouseCount) -> Board {
+fn fresh_board(row: Row) -> Board {
   claim every arrangement: Arrangement {
-    if is_proper(house_count, arrangement) { allows(result, arrangement) }
+    if is_proper(row, arrangement) { allows(result, arrangement) }
   }
 
   var board: Board = [places.everywhere; thing_count]
   for thing in 0..thing_count {
-    if is_fixed(house_count, thing) { board[thing] = places.only(thing % max_houses) }
+    if is_fixed(row, thing) { board[thing] = places.only(thing % max_houses) }
   }
 
   board
 }
 
 // Crosses out all that it can. Returns none if that leaves some thing with no house.
-fn narrowed(house_count: HouseCount, clues: [Clue?], start: Board) -> Board? {
+fn narrowed(row: Row, clues: [Clue?], start: Board) -> Board? {
   claim if result is some(board) { weight(board) <= weight(start) }
   claim every arrangement: Arrangement {
-    if is_answer(house_count, clues, arrangement) and allows(start, arrangement) {
+    if is_answer(row, clues, arrangement) and allows(start, arrangement) {
       result is some(board) and allows(board, arrangement)
     }
   }
@@ -133,7 +129,7 @@ fn narrowed(house_count: HouseCount, clues: [Clue?], start: Board) -> Board? {
   loop {
     decreases weight(board)
     invariant every arrangement: Arrangement {
-      if is_answer(house_count, clues, arrangement) and allows(start, arrangement) {
+      if is_answer(row, clues, arrangement) and allows(start, arrangement) {
         allows(board, arrangement)
       }
     }
@@ -147,7 +143,7 @@ fn narrowed(house_count: HouseCount, clues: [Clue?], start: Board) -> Board? {
       invariant has_shrunk(board, before)
 
       if board[thing] == 0 { return none }
-      reserve_house(house_count, edit board, thing)
+      reserve_house(row, edit board, thing)
     }
 
     if board == before { return board }
@@ -213,12 +209,10 @@ fn confine(edit board: Board, thing: Thing, possible: Places) {
 }
 
 // Once a thing's house is known, no other of its kind can be there.
-fn reserve_house(house_count: HouseCount, edit board: Board, thing: Thing) {
+fn reserve_house(row: Row, edit board: Board, thing: Thing) {
   claim has_shrunk(board, old board)
   claim every arrangement: Arrangement {
-    if is_proper(house_count, arrangement) and allows(old board, arrangement) {
-      allows(board, arrangement)
-    }
+    if is_proper(row, arrangement) and allows(old board, arrangement) { allows(board, arrangement) }
   }
 
   place = places.sole(board[thing]) else return
@@ -229,12 +223,12 @@ fn reserve_house(house_count: HouseCount, edit board: Board, thing: Thing) {
 }
 
 // Reads the arrangement from a board that has one house for each thing.
-fn answer_on(house_count: HouseCount, clues: [Clue?], board: Board) -> Arrangement? {
+fn answer_on(row: Row, clues: [Clue?], board: Board) -> Arrangement? {
   proved require every thing in 0..thing_count { places.sole(board[thing]) is not none }
-  claim if result is some(found) { is_answer(house_count, clues, found) }
+  claim if result is some(found) { is_answer(row, clues, found) }
   claim if result is none {
     every arrangement: Arrangement {
-      if is_answer(house_count, clues, arrangement) { not allows(board, arrangement) }
+      if is_answer(row, clues, arrangement) { not allows(board, arrangement) }
     }
   }
 
@@ -245,23 +239,23 @@ fn answer_on(house_count: HouseCount, clues: [Clue?], board: Board) -> Arrangeme
     found.places[thing] = places.sole(board[thing]) else panic("every thing has one house")
   }
 
-  if fits(house_count, clues, found) { found } else { none }
+  if fits(row, clues, found) { found } else { none }
 }
 
-fn fits(house_count: HouseCount, clues: [Clue?], arrangement: Arrangement) -> Bool {
-  claim result == is_answer(house_count, clues, arrangement)
+fn fits(row: Row, clues: [Clue?], arrangement: Arrangement) -> Bool {
+  claim result == is_answer(row, clues, arrangement)
 
-  has_proper_houses(house_count, arrangement)
+  has_proper_houses(row, arrangement)
     and clues.all(line => line is not some(clue) or holds(clue, arrangement))
 }
 
-fn has_proper_houses(house_count: HouseCount, arrangement: Arrangement) -> Bool {
-  claim result == is_proper(house_count, arrangement)
+fn has_proper_houses(row: Row, arrangement: Arrangement) -> Bool {
+  claim result == is_proper(row, arrangement)
 
   for thing, place in arrangement.places {
-    if is_fixed(house_count, thing) {
+    if is_fixed(row, thing) {
       if place != thing % max_houses { return false }
-    } else if place >= house_count {
+    } else if place >= row.house_count {
       return false
     }
 

@@ -6,10 +6,10 @@ test "it finds an answer just when trying them all does" (
   seed: u32,
   allows_lies: Bool,
 ) {
-  size: HouseCount = each(4, 5)
-  clues = model.head_start(size, seed) + model.clues_from(size, ideas, seed, allows_lies)
-  answers = model.answers(size, clues)
-  if find(size, clues) is some(found) {
+  row = each(model.rows)
+  clues = model.head_start(row, seed) + model.clues_from(row, ideas, seed, allows_lies)
+  answers = model.answers(row, clues)
+  if find(row, clues) is some(found) {
     expect answers.has(found)
   } else {
     expect answers.is_empty()
@@ -17,8 +17,8 @@ test "it finds an answer just when trying them all does" (
 }
 
 test "any arrangement can be the answer" (seed: u32) {
-  size: HouseCount = each(4, 5)
-  expect find(size, model.finished(size, [], seed)) == model.intended(size, seed)
+  row = each(model.rows)
+  expect find(row, model.finished(row, [], seed)) == model.intended(row, seed)
 }
 
 test "a row of five has room for five in order, and a row of four hasn't" {
@@ -31,7 +31,7 @@ test "a row of five has room for five in order, and a row of four hasn't" {
   ]
   var chain = List<Clue?>()
   for at in 1..row.size { chain.push(Clue(row[at - 1], :left_of, row[at])) }
-  expect find(5, chain) is not none and find(4, chain) is none
+  expect find(model.listed_five, chain) is not none and find(model.listed_four, chain) is none
 }
 
 test "three jobs can't all be neighbors, which no one clue shows" {
@@ -41,5 +41,5 @@ test "three jobs can't all be neighbors, which no one clue shows" {
     Clue(jobs[1], :next_to, jobs[2]),
     Clue(jobs[2], :next_to, jobs[0]),
   ]
-  expect find(5, clues[..2]) is not none and find(5, clues) is none
+  expect find(model.listed_five, clues[..2]) is not none and find(model.listed_five, clues) is none
 }

@@ -86,13 +86,13 @@ fn findings(app: App) {
 fn known(app: App, names: Cast) {
   line = app.caret_line() + 1
   facts = app.insight.known else return ui.text("Nothing fits the clues up to line {line}.")
-  squares = puzzle.pairings(names.house_count).size
+  squares = puzzle.pairings(names.row).size
   ui.label("Known by line {line}: {facts.size} of {squares} squares", style: Style { bold: true })
   ui.canvas((edit frame) => grid_pane.draw(edit frame, names, app.insight))
 }
 
 fn answer_table(title: Str, names: Cast, answer: Arrangement, other: Arrangement) {
-  rows = answer_pane.rows_needed(names.house_count)
+  rows = answer_pane.rows_needed(names.row.house_count)
   ui.canvas(
     height: :fixed(rows),
     (edit frame) => answer_pane.draw(edit frame, title, names, answer, other),

@@ -3,7 +3,7 @@ import extra/tui { Frame }
 import ./english
 import ./insight
 import ./model { Idea }
-import ./puzzle { Clue, HouseCount }
+import ./puzzle { Clue, HouseCount, Row }
 import ./samples
 import ./screen as reading { Screen }
 
@@ -266,11 +266,12 @@ test "the verdict, the marks and the answers on the screen are the model's" (
   has_nonsense: Bool,
   joint_choice: u8,
 ) {
-  size: HouseCount = each(4, 5)
+  row = each(model.listed_four, model.listed_five)
+  size = row.house_count
   clues = if is_completed {
-    model.finished(size, ideas.first_items(12), seed)
+    model.finished(row, ideas.first_items(12), seed)
   } else {
-    model.clues_from(size, ideas.first_items(12), seed, true)
+    model.clues_from(row, ideas.first_items(12), seed, true)
   }
 
   var lines = english.write_out(size, clues, seed)
@@ -281,7 +282,7 @@ test "the verdict, the marks and the answers on the screen are the model's" (
 
   if has_nonsense { lines.push("Ann likes jam.") }
   shown = screen_of(size, lines, 0)
-  answers = model.answers(size, clues, limit: 2)
+  answers = model.answers(row, clues, limit: 2)
   expect shown.verdict().starts_with(match answers.size {
     0 => "Conflict:"
     1 if has_nonsense => "Not finished:"
@@ -290,7 +291,7 @@ test "the verdict, the marks and the answers on the screen are the model's" (
   })
 
   if has_nonsense { expect shown.mark(lines.size - 1) == ('?', false) }
-  expect_marks(shown, size, clues, answers.is_empty())
+  expect_marks(shown, row, clues, answers.is_empty())
 
   only = shown.table("The answer")?.arrangement()
   expect only == if answers.size == 1 and not has_nonsense { answers.first() } else { none }
@@ -303,7 +304,7 @@ test "the verdict, the marks and the answers on the screen are the model's" (
   }
 }
 
-fn expect_marks(shown: Screen, size: HouseCount, clues: [Clue?], has_conflict: Bool) {
+fn expect_marks(shown: Screen, row: Row, clues: [Clue?], has_conflict: Bool) {
   var culprits = List<Clue?>()
   for at, line in clues {
     mark = shown.mark(list_lines + at)
@@ -314,11 +315,11 @@ fn expect_marks(shown: Screen, size: HouseCount, clues: [Clue?], has_conflict: B
 
     adds_nothing = not has_conflict
       and line is some(clue)
-      and not model.has_answer(size, [some(clue.opposite())] + clues[..at] + clues[at + 1..])
+      and not model.has_answer(row, [some(clue.opposite())] + clues[..at] + clues[at + 1..])
     expect mark == if adds_nothing { ('~', true) } else { (' ', false) }
   }
 
-  expect if has_conflict { not model.has_answer(size, culprits) } else { culprits.is_empty() }
+  expect if has_conflict { not model.has_answer(row, culprits) } else { culprits.is_empty() }
 }
 
 test "each square of the grid says what the model knows by the caret's line" (
@@ -326,12 +327,13 @@ test "each square of the grid says what the model knows by the caret's line" (
   seed: u32,
   caret_choice: u8,
 ) {
-  size: HouseCount = each(4, 5)
-  made_up = model.clues_from(size, ideas.first_items(12), seed, false) + [none]
-  clues = model.head_start(size, seed) + made_up
+  row = each(model.listed_four, model.listed_five)
+  size = row.house_count
+  made_up = model.clues_from(row, ideas.first_items(12), seed, false) + [none]
+  clues = model.head_start(row, seed) + made_up
   lines_up = caret_choice % made_up.size
   caret = clues.size - 1 - lines_up
-  before = model.answers(size, clues[..caret])
+  before = model.answers(row, clues[..caret])
   after = before.filter(answer => model.fits(clues[caret..caret + 1], answer))
 
   squares = screen_of(size, english.write_out(size, clues, seed), lines_up).squares()

@@ -1,6 +1,7 @@
 import ./draft
 import ./english
 import ./grammar { Grammar }
+import ./model
 import ./samples
 
 expect numbered("line", [2]) == "line 3"
@@ -40,7 +41,7 @@ test "a name that has its own article gets no other" {
 test "every fact reads back as itself" {
   names = cast_with_houses(odd_houses)
   reader = Grammar(names)
-  for pairing in puzzle.pairings(4) {
+  for pairing in puzzle.pairings(model.listed_four) {
     for clue in [pairing, pairing.opposite()] { expect reader.parse(fact(names, clue)) == clue }
   }
 }
@@ -53,7 +54,7 @@ test "however the names are listed, a fact has no two articles in a row, and rea
   lists = english.plain_lists(5).map(names => names.map(name => "{before}{name}{after}"))
   names = Cast.of(lists) else panic("a list is wrong")
   reader = Grammar(names)
-  for pairing in puzzle.pairings(5) {
+  for pairing in puzzle.pairings(model.listed_five) {
     said = fact(names, pairing)
     words = said.lower_ascii().words().map(word => copy word)
     for at in 1..words.size {
