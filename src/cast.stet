@@ -1,6 +1,6 @@
 // The names of a puzzle's people, houses, pets and jobs.
 import unicode
-import ./puzzle { HouseCount, Kind, Row, Thing }
+import ./puzzle { HouseCount, Kind, Order, Row, Thing }
 
 pub table heading(kind: Kind) -> Str {
   :person   => "People"
@@ -15,6 +15,7 @@ pub table ListProblem | message: Str {
   blank_name          | "One of these names is blank."
   repeated_name       | "Two of these names are the same."
   unclear_and         | "Put a comma before the last name, since it could start at more than one \"and\"."
+  like_position       | "With a hidden order, no house can be named for a position, such as first, middle or last."
 }
 
 // How a clue names the positions, and how the screen labels them.
@@ -25,12 +26,12 @@ const position_names: List<Text> = ["1st", "2nd", "3rd", "4th", "5th"]
 pub type Cast { pub readonly row: Row, lists: List<List<Text>> }
 
 // Returns none unless there's a list for each named kind, and all are as long.
-pub fn Cast.of(take lists: List<List<Text>>) -> Cast? {
+pub fn Cast.of(take lists: List<List<Text>>, order: Order) -> Cast? {
   if lists.size != puzzle.named_kinds.size { return none }
   house_count = try HouseCount.of(lists[0].size)
   if lists.any(names => names.size != house_count) { return none }
   lists.push(copy position_names[..house_count])
-  Cast { row: Row { house_count, order: :listed }, lists }
+  Cast { row: Row { house_count, order }, lists }
 }
 
 pub fn Cast.name(self, thing: Thing) -> Str {

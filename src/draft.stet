@@ -2,13 +2,14 @@
 import unicode
 import ./cast { Cast, ListProblem }
 import ./grammar { Grammar, SentenceProblem }
-import ./puzzle { Clue, Kind }
+import ./puzzle { Clue, Kind, Order }
 
 pub type Problem =
   | list(ListProblem)
   | sentence(SentenceProblem)
   | repeated_heading
   | uneven_list
+  | unknown_order
   | needs_lists
 
 pub fn Problem.message(self) -> Str {
@@ -17,23 +18,25 @@ pub fn Problem.message(self) -> Str {
     :sentence(problem) => problem.message
     :repeated_heading => "An earlier line has this heading."
     :uneven_list => "This list needs as many names as there are people."
+    :unknown_order => "The order must be hidden or listed. For now, the clues are solved as listed."
     :needs_lists => "This can't be read until all four lists are right."
   }
 }
 
 // A comment counts as blank.
-pub type Line = blank | title | list | clue(Clue) | unrecognized(Problem)
+pub type Line = blank | title | order | list | clue(Clue) | unrecognized(Problem)
 
 // There's no cast until all four lists are right.
 pub data Draft { cast: Cast?, lines: List<Line> }
 
-type Heading = title | list(Kind)
+type Heading = title | order | list(Kind)
 
 // A line is only let off being a clue if it's blank, a comment or a heading.
 spec fn is_accounted_for(source: Str, line: Line) -> Bool {
   match line {
     :blank => is_blank(source)
     :title => split_heading(source) is some((:title, _))
+    :order => split_heading(source) is some((:order, _))
     :list => split_heading(source) is some((:list(_), _))
     :clue(_) | :unrecognized(_) => true
   }
@@ -67,6 +70,7 @@ fn parse_lines(sources: [Str]) -> Draft {
   }
 
   var lines = List<Line>(), seen = List<Heading>(), lists = Map<Kind, (Size, List<Text>)>()
+  var order = Order.listed
   for at, source in sources {
     (heading, rest) = split_heading(source) else {
       lines.push(if is_blank(source) { :blank } else { :unrecognized(:needs_lists) })
@@ -81,6 +85,12 @@ fn parse_lines(sources: [Str]) -> Draft {
     seen.push(heading)
     lines.push(match heading {
       :title => :title
+      :order => if Order.from_name(cast.key(rest)) is some(named) {
+        order = named
+        Line.order
+      } else {
+        Line.unrecognized(:unknown_order)
+      }
       :list(kind) => {
         lists[kind] = (at, cast.parse_list(rest))
         Line.list
@@ -96,7 +106,14 @@ fn parse_lines(sources: [Str]) -> Draft {
     }
   }
 
-  names = Cast.of(puzzle.named_kinds.filter_map(kind => lists.get(kind).map(list => list.1)))
+  if order is :hidden
+      and lists.get(:house) is some((at, houses))
+      and houses.any(name => grammar.is_position(name)) {
+    lines[at] = :unrecognized(:list(:like_position))
+    return Draft { cast: none, lines }
+  }
+
+  names = Cast.of(puzzle.named_kinds.filter_map(kind => lists.get(kind).map(list => list.1)), order)
   if names is some(complete) { read_clues(Grammar(complete), sources, edit lines) }
   Draft { cast: names, lines }
 }
@@ -130,6 +147,7 @@ fn split_heading(source: Str) -> (Heading, Str)? {
   rest = try after
   word = cast.key(before)
   if word == "title" { return (:title, rest) }
+  if word == "order" { return (:order, rest) }
   kind = try puzzle.named_kinds.first_where(kind => cast.key(cast.heading(kind)) == word)
   (:list(kind), rest)
 }

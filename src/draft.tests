@@ -78,3 +78,38 @@ test "no line of any text is passed over, unless it's empty or a comment" (rest:
     expect (lines[at] is :blank) == first.starts_with("#")
   }
 }
+
+test "the order is listed unless a line says that it's hidden" {
+  (heading, line, order) = each(
+    ("", Line.blank, Order.listed),
+    ("Order: listed", Line.order, Order.listed),
+    (" oRDER :  HIDDEN. ", Line.order, Order.hidden),
+    ("Order: random", Line.unrecognized(:unknown_order), Order.listed),
+    ("Order: not hidden", Line.unrecognized(:unknown_order), Order.listed),
+    ("Order:", Line.unrecognized(:unknown_order), Order.listed),
+  )
+  (text, at) = each(("{heading}\n{samples.finished}", 0), ("{samples.finished}{heading}", 11))
+  draft = parse(text)
+  expect draft.lines[at] == line and draft.cast?.row.order == order
+  expect draft.lines.has(ann_owns_cat)
+}
+
+test "a second Order line is marked, and changes nothing" {
+  (first, order) =
+    each(("hidden", Order.hidden), ("listed", Order.listed), ("random", Order.listed))
+  draft = parse("{samples.lists}Order: {first}\nOrder: {each("hidden", "listed")}")
+  expect draft.lines[5] == :unrecognized(:repeated_heading) and draft.cast?.row.order == order
+}
+
+test "with a hidden order, no house can be named for a position" {
+  word = each("first", "Second", "third", "fourth", "fifth", "LAST", "middle")
+  name = each("_", "The _", "_ house", "the  _ House").replace("_", word)
+  draft = parse(samples.hidden_lists.replace("green", name))
+  expect draft.lines[1] == :unrecognized(:list(:like_position)) and draft.cast is none
+  expect parse(samples.lists.replace("green", name)).cast is not none
+}
+
+test "any other name is allowed with a hidden order" {
+  (name, other) = each(("green", "first aid"), ("green", "1"), ("Ann", "First"), ("cat", "last"))
+  expect parse(samples.hidden_lists.replace(name, other)).cast is not none
+}

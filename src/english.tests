@@ -1,7 +1,7 @@
 // A slow, plain account of the clue patterns, which writes out every way to say each thing. It
 // shares nothing with the real grammar, and takes its words in lower case, with single spaces.
 import random { Rng }
-import ./puzzle { Clue, Relation, Thing }
+import ./puzzle { Clue, Order, Relation, Thing }
 
 // The people, the houses, the pets and the jobs.
 pub type Lists = List<List<Text>>
@@ -85,9 +85,15 @@ fn about_houses(forms: [Text], relation: Relation, takes: Takes) -> List<Verb> {
   three_forms(forms, relation, takes).map(verb => Verb { ..verb, subject: :a_house })
 }
 
-pub type English { size: Int, someone: List<Phrase>, pets: List<Phrase>, houses: List<Phrase> }
+pub type English {
+  size: Int,
+  order: Order,
+  someone: List<Phrase>,
+  pets: List<Phrase>,
+  houses: List<Phrase>,
+}
 
-pub fn English.new(lists: Lists) -> English {
+pub fn English.new(lists: Lists, order: Order = :listed) -> English {
   pets = fill(listed(lists, 2), ["_", "the _", "a _", "an _"])
   houses = fill(listed(lists, 1), ["_", "the _", "_ house", "the _ house", "house _"])
     + fill(positions(lists[1]), ["_", "the _", "_ house", "the _ house"])
@@ -96,7 +102,7 @@ pub fn English.new(lists: Lists) -> English {
     + listed(lists, 3).filter(job => job.words.cut(' ') is ("the" | "a" | "an", some(_)))
     + fill(pets, ["_ owner", "the owner of _", "the person who owns _"])
     + fill(houses, ["the person in _", "the owner of _"])
-  English { size: lists[0].size, someone, pets, houses }
+  English { size: lists[0].size, order, someone, pets, houses }
 }
 
 fn listed(lists: Lists, kind: Size) -> List<Phrase> {
@@ -155,7 +161,8 @@ pub fn English.endings(self, verb: Verb, first: Phrase, second: Phrase) -> List<
   if verb.takes is :an_end { all.clear() }
   if verb.takes is :an_end or verb.takes is :a_house and verb.subject is :someone {
     for words in ["one end", "an end", "either end"] {
-      all.push(Ending { words, object: 5, alternative: if @size == 4 { 8 } else { 9 } })
+      left_end: Thing = if @order is :listed { 5 } else { 20 }
+      all.push(Ending { words, object: left_end, alternative: left_end + @size - 1 })
     }
   }
 
@@ -187,7 +194,7 @@ pub fn English.any_sentence(self, edit rng: Rng) -> (Text, Clue) {
 
 // Every clue that can be said in just these words. It only tries the parts that appear in them. If
 // the words meant something before there were positions, or houses as subjects, that's all they
-// mean.
+// mean with a listed order.
 pub fn English.meanings(self, words: Str) -> List<Clue> {
   var found = List<Clue>(), older = List<Clue>()
   for verb in verbs.filter(each => words.contains(each.words)) {
@@ -212,7 +219,7 @@ pub fn English.meanings(self, words: Str) -> List<Clue> {
     }
   }
 
-  if older.is_empty() { found } else { older }
+  if older.is_empty() or @order is :hidden { found } else { older }
 }
 
 // Picks one of the ways to say the clue.

@@ -4,7 +4,7 @@
 // A name can be any words, even "or" and "is", so every way to split a sentence is tried, and it's
 // a clue only if they give exactly one meaning.
 import ./cast { Cast, key }
-import ./puzzle { Clue, HouseCount, Kind, Place, Relation, Thing }
+import ./puzzle { Clue, HouseCount, Kind, Place, Relation, Row, Thing }
 
 // These are in order of how far the reading got.
 pub table SentenceProblem | message: Str {
@@ -81,17 +81,13 @@ pub type Grammar {
   names: List<Text>,
   phrases: Map<Text, List<(Role, Thing)>>,
   end_houses: (Thing, Thing),
-  house_count: HouseCount,
+  row: Row,
 }
 
 pub fn Grammar.new(names: Cast) -> Grammar {
-  end_houses = (Kind.house.thing(0), Kind.house.thing(names.row.house_count - 1))
-  var grammar = Grammar {
-    names: [],
-    phrases: Map(),
-    end_houses,
-    house_count: names.row.house_count,
-  }
+  ends_kind = if names.row.order is :listed { Kind.house } else { Kind.position }
+  end_houses = (ends_kind.thing(0), ends_kind.thing(names.row.house_count - 1))
+  var grammar = Grammar { names: [], phrases: Map(), end_houses, row: names.row }
 
   for kind in puzzle.named_kinds {
     for thing in kind.things(names.row.house_count) {
@@ -121,6 +117,11 @@ fn positions(house_count: HouseCount) -> List<(Text, Place)> {
   ]
   for place, word in cast.ordinals { all.push((word, place)) }
   all
+}
+
+// Whether a house's name could be read as a position.
+pub fn is_position(name: Str) -> Bool {
+  positions(puzzle.max_houses).any(((word, _)) => house_phrases(word).has(key(name)))
 }
 
 fn house_phrases(name: Str) -> List<Text> {
@@ -174,7 +175,7 @@ pub fn Grammar.starts_with_name(self, sentence: Str) -> Bool {
 pub fn Grammar.parse(self, sentence: Str) -> Clue {
   // No clue is about the unused place in a row of four.
   claim if succeeds {
-    every thing in result.things() { puzzle.is_listed(@house_count, thing) }
+    every thing in result.things() { puzzle.is_listed(@row.house_count, thing) }
   }
 
   words = key(sentence)
@@ -201,10 +202,10 @@ pub fn Grammar.parse(self, sentence: Str) -> Clue {
 
   // Positions, and houses as subjects, came later, and mustn't spoil a puzzle that was written
   // without them. It may have a job called "first", or both a person and a house called Green.
-  if not plain.is_empty() { readings = plain }
+  if @row.order is :listed and not plain.is_empty() { readings = plain }
 
   if not readings.is_empty() { problem = :no_such_position }
-  readings.retain(clue => clue.things().all(thing => puzzle.index_of(thing) < @house_count))
+  readings.retain(clue => clue.things().all(thing => puzzle.index_of(thing) < @row.house_count))
   if readings.size > 1 { fail SentenceProblem.ambiguous }
   readings.first() else fail problem
 }

@@ -17,7 +17,10 @@ const fourth: Thing = 23
 const fifth: Thing = 24
 
 fn grammar_of(lists: [Str]) -> Grammar {
-  Grammar(Cast.of(lists.map(list => cast.parse_list(list))) else panic("the lists differ in size"))
+  Grammar(
+    Cast.of(lists.map(list => cast.parse_list(list)), :listed)
+      else panic("the lists differ in size")
+  )
 }
 
 fn read(sentence: Str) -> Clue {
@@ -200,7 +203,9 @@ test "people who share their names with houses are still the ones meant" {
   expect grammar.parse("The red house is not green") == Clue(5, :same_house, 6).opposite()
 }
 
-fn reader_of(lists: Lists) -> Grammar { Grammar(Cast.of(lists) else panic("a list is wrong")) }
+fn reader_of(lists: Lists, order: puzzle.Order = :listed) -> Grammar {
+  Grammar(Cast.of(lists, order) else panic("a list is wrong"))
+}
 
 test "every way to name a thing names that thing, wherever it can stand" {
   lists = english.plain_lists(each(4, 5))
@@ -223,7 +228,8 @@ test "every way to name a thing names that thing, wherever it can stand" {
 
 test "every verb means what it says, with every ending" {
   lists = english.plain_lists(each(4, 5))
-  (reader, model) = (reader_of(lists), English(lists))
+  order = each(puzzle.Order.all)
+  (reader, model) = (reader_of(lists, order), English(lists, order))
   for at, verb in english.verbs {
     objects = model.phrases(verb.takes)
     for ending in model.endings(verb, objects[0], objects[objects.size - 1]) {
@@ -301,7 +307,8 @@ test "whatever the names, a sentence is read just when it has one meaning" (
 ) {
   var rng = random.new(seed)
   lists = List.filled_by(4, _ => rng.sample(awkward_names, if is_five { 5 } else { 4 }))
-  (reader, model) = (reader_of(lists), English(lists))
+  order = each(puzzle.Order.all)
+  (reader, model) = (reader_of(lists, order), English(lists, order))
   for _ in 0..20 {
     expect_same_reading(reader, model, model.any_sentence(edit rng).0)
   }

@@ -37,3 +37,34 @@ test "only the clues in a conflict are marked, and none is dimmed" {
 
 expect review_of("").verdict is :needs_lists
 expect review_of(samples.lists).verdict is :too_weak(..)
+
+test "a position can add nothing to a listed puzzle, or conflict with it" {
+  listed = "{samples.harbor()}Order: listed\n"
+  review = review_of("{listed}Ada lives in the middle house.")
+  expect review.verdict is :finished(_) and review.lines_marked(:redundant) == [11, 17]
+  expect review_of("{listed}Ada lives in the last house.").verdict is :conflicting(_)
+}
+
+test "a hidden order takes more clues, whichever way the houses are listed" {
+  expect review_of("{samples.harbor()}ORDER: Hidden").verdict is :too_weak(..)
+  houses = "red, green, blue, white, yellow"
+  review = review_of(
+    samples.hidden_harbor().replace(houses, each(houses, "white, green, yellow, red, blue"))
+  )
+  expect review.verdict is :finished(_) and review.marks.all(mark => mark is :unmarked)
+  expect review_of(samples.hidden_harbor().replace("ORDER: Hidden\n", "")).verdict
+    is :conflicting(_)
+}
+
+test "where a house stands is only news if the order is hidden" {
+  (left, first) =
+    ("The red house is left of the green house.", "The green house is the first house.")
+  expect review_of("{samples.lists}{left}").lines_marked(:redundant) == [4]
+  expect review_of("{samples.lists}{first}").lines_marked(:conflicting) == [4]
+  expect review_of("{samples.hidden_lists}{each(left, first)}").marks[5] is :unmarked
+  expect review_of("{samples.hidden_lists}{left}\n{first}").lines_marked(:conflicting) == [5, 6]
+}
+
+test "an order that isn't understood keeps a puzzle from being finished" {
+  expect review_of("{samples.finished}Order: hiden").verdict is :unconfirmed
+}

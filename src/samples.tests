@@ -28,3 +28,24 @@ const harbor_bytes: [u8] = embed "../examples/harbor.txt"
 
 // A finished puzzle of five, whose clues are on lines 7 to 16.
 pub fn harbor() -> Text { harbor_bytes.utf8_lossy() }
+
+// The heading is on line 5, so the first clue after it is on line 6.
+pub const hidden_lists = """
+  People: Ann, Bob, Cara, Dev
+  Houses: red, green, blue, white
+  Pets: cat, dog, fish, parrot
+  Jobs: baker, doctor, pilot, vet
+  Order: hidden
+
+  """
+
+// This is finished too. The heading is on line 17, and three more clues follow it.
+pub fn hidden_harbor() -> Text {
+  """
+    {harbor()}ORDER: Hidden
+    The green house is directly right of the white house.
+    Ada lives in the yellow house.
+    The cat owner lives next to the red house.
+
+    """
+}

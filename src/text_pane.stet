@@ -55,7 +55,7 @@ pub fn draw(edit frame: Frame, app: App) {
 fn style_of(app: App, line: Size) -> Style {
   match app.review.draft.lines[line] {
     :blank => Style { italic: true }
-    :title | :list => Style { color: :cyan }
+    :title | :order | :list => Style { color: :cyan }
     :clue(_) | :unrecognized(_) => look(app.review.marks[line]).1
   }
 }

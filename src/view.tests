@@ -486,3 +486,52 @@ test "cuts that aren't in a row are pasted and undone as the library does it" (c
   picked.dedup()
   expect_same_as_library(picked)
 }
+
+test "a hidden order adds a square for each thing and position" {
+  for at, known in [150, 158, 202, 250] {
+    shown = screen_after(samples.hidden_harbor(), up.repeat(4 - at))
+    expect shown.contains("Known by line {17 + at}: {known} of 250 squares")
+  }
+
+  expect screen_after("{samples.harbor()}Order: listed", "").contains("150 of 150 squares")
+  expect screen_after(samples.hidden_lists, "The red house is left of the green house.")
+    .contains(": 2 of 160")
+  expect screen_after(samples.hidden_lists, "The green house is the first house.")
+    .contains(": 7 of 160")
+}
+
+test "the note words a position as a clue" {
+  clues =
+    "Ann lives at one end.\nThe person in the first house owns the cat.\nAnn does not own the cat."
+  first = screen_after("{samples.hidden_lists}{clues}", up.repeat(2), (260, 24))
+  expect first.contains(": 2 of 160")
+  expect first.contains(
+    "Ann does not live in the second house. Ann does not live in the third house."
+  )
+
+  last = screen_after("{samples.hidden_lists}{clues}", "", (260, 24))
+  expect last.contains(": 15 of 160") and last.contains("Ann lives in the fourth house.")
+}
+
+test "a wrong position or order is marked, and the note says why" {
+  (line, note) = each(
+    ("Ann lives in the middle house.", "A row of four has no fifth house"),
+    ("Ann lives in the fifth house.", "A row of four has no fifth house"),
+    ("The red house owns the cat.", "This doesn't start with a listed person"),
+    ("Order: random", "The order must be hidden or listed."),
+  )
+  shown = screen_after(samples.lists, line)
+  expect shown.contains(" 5 ? {line}") and shown.contains(note)
+}
+
+test "a house named first wins over the position, until the order is hidden" {
+  text = "{samples.lists.replace("red, green, blue, white", "last, first, red, blue")}Ann lives in the first house."
+  expect screen_after(text, "").contains("Ann     │× ● × ×│")
+
+  both = screen_after(text, "\rAnn lives in the second house.")
+  expect both.contains(" 5 ~ Ann") and both.contains(" 6 ~ Ann")
+
+  hidden = screen_after("{text}\nAnn lives in the second house.", "\rOrder: hidden{to_top}{down}")
+  expect hidden.contains(" 2 ? Houses:") and hidden.contains("Not started")
+  expect hidden.contains("With a hidden order, no house can be")
+}

@@ -7,6 +7,7 @@ pub fn fact(names: Cast, clue: Clue) -> Text {
   require clue.relation is :same_house and clue.object == clue.alternative
 
   (affirmed, denied) = match puzzle.kind_of(clue.object) {
+    :position if puzzle.kind_of(clue.subject) is :house => ("is", "is not")
     :house | :position => ("lives in", "does not live in")
     :pet => ("owns", "does not own")
     :person | :job => ("is", "is not")
@@ -14,16 +15,15 @@ pub fn fact(names: Cast, clue: Clue) -> Text {
 
   subject = match puzzle.kind_of(clue.subject) {
     :person => "{names.name(clue.subject)}"
-    :job => capitalized(object(names, clue.subject))
+    :job | :house | :position => capitalized(object(names, clue.subject))
     :pet if cast.has_article(names.name(clue.subject)) => "The owner of {names.name(clue.subject)}"
     :pet => "The {names.name(clue.subject)} owner"
-    :house | :position => "The person in {object(names, clue.subject)}"
   }
 
   "{subject} {if clue.is_denied { denied } else { affirmed }} {object(names, clue.object)}."
 }
 
-// The phrase starts with an article.
+// The phrase starts with an article, or with "house".
 fn capitalized(phrase: Str) -> Text { "{phrase[..1].upper_ascii()}{phrase[1..]}" }
 
 fn object(names: Cast, thing: Thing) -> Text {

@@ -1,15 +1,13 @@
 import ./draft
 import ./english
 import ./grammar { Grammar }
-import ./model
 import ./samples
 
 expect numbered("line", [2]) == "line 3"
 expect numbered("clue", [2, 4, 7]) == "clues 3, 5 and 8"
 
-fn cast_with_houses(houses: Str) -> Cast {
-  draft.parse(samples.lists.replace("red, green, blue, white", houses)).cast
-    else panic("a list is wrong")
+fn cast_with_houses(houses: Str, lists: Str = samples.lists) -> Cast {
+  draft.parse(lists.replace("red, green, blue, white", houses)).cast else panic("a list is wrong")
 }
 
 const odd_houses = "red, 2, lighthouse, Manor House"
@@ -20,6 +18,13 @@ test "a house is worded to suit its name" {
   expect fact(names, Clue(15, :same_house, 6)) == "The baker lives in house 2."
   expect fact(names, Clue(10, :same_house, 7).opposite())
     == "The cat owner does not live in the lighthouse."
+}
+
+test "a position is worded as a house" {
+  names = cast_with_houses(odd_houses, samples.hidden_lists)
+  expect fact(names, Clue(0, :same_house, 23)) == "Ann lives in the fourth house."
+  expect fact(names, Clue(5, :same_house, 21)) == "The red house is the second house."
+  expect fact(names, Clue(6, :same_house, 20).opposite()) == "House 2 is not the first house."
 }
 
 test "a name that has its own article gets no other" {
@@ -39,9 +44,9 @@ test "a name that has its own article gets no other" {
 }
 
 test "every fact reads back as itself" {
-  names = cast_with_houses(odd_houses)
+  names = cast_with_houses(odd_houses, each(samples.lists, samples.hidden_lists))
   reader = Grammar(names)
-  for pairing in puzzle.pairings(model.listed_four) {
+  for pairing in puzzle.pairings(names.row) {
     for clue in [pairing, pairing.opposite()] { expect reader.parse(fact(names, clue)) == clue }
   }
 }
@@ -52,9 +57,9 @@ test "however the names are listed, a fact has no two articles in a row, and rea
   before = each("", "the ", "The ", "THE ", "a ", "A ", "an ", "An ", "the", "an")
   after = each("", " house")
   lists = english.plain_lists(5).map(names => names.map(name => "{before}{name}{after}"))
-  names = Cast.of(lists) else panic("a list is wrong")
+  names = Cast.of(lists, each(puzzle.Order.all)) else panic("a list is wrong")
   reader = Grammar(names)
-  for pairing in puzzle.pairings(model.listed_five) {
+  for pairing in puzzle.pairings(names.row) {
     said = fact(names, pairing)
     words = said.lower_ascii().words().map(word => copy word)
     for at in 1..words.size {
