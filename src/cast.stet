@@ -1,4 +1,5 @@
 // The names of a puzzle's people, houses, pets and jobs.
+import text_search
 import unicode
 import ./puzzle { HouseCount, Kind, Order, Row, Thing }
 
@@ -36,6 +37,16 @@ pub fn Cast.of(take lists: List<List<Text>>, order: Order) -> Cast? {
 
 pub fn Cast.name(self, thing: Thing) -> Str {
   @lists[Int(puzzle.kind_of(thing))][puzzle.index_of(thing)]
+}
+
+// A list as solvers are given it. Hidden houses are alphabetical, since the designer may have
+// listed them in the answer's order.
+pub fn Cast.public_list(self, kind: Kind) -> List<Text> {
+  names = @lists[Int(kind)]
+  if kind is not :house or @row.order is :listed { return names }
+
+  // No two names have the same key, so the designer's order never breaks a tie.
+  names.sorted_by(name => (text_search.fold(key(name)), key(name)))
 }
 
 // Fits a name into the room by `cut`. If that leaves it like another in its list, it ends with its

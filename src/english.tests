@@ -246,11 +246,13 @@ pub fn headed(lists: Lists) -> List<Text> {
   List.filled_by(4, at => "{headings[at]}: {lists[at].join(", ")}")
 }
 
-// A puzzle's lines: its four plain lists, and then a sentence for each clue or a comment for none.
-pub fn write_out(size: Size, clues: [Clue?], seed: u32) -> List<Text> {
-  lists = plain_lists(size)
-  model = English(lists)
+// A puzzle's lines: its four plain lists, any Order line, and then a sentence for each clue or a
+// comment for none.
+pub fn write_out(row: puzzle.Row, clues: [Clue?], seed: u32) -> List<Text> {
+  lists = plain_lists(row.house_count)
+  model = English(lists, row.order)
   var rng = random.new(seed), lines = headed(lists)
+  if row.order is :hidden { lines.push("Order: hidden") }
   for line in clues {
     lines.push(if line is some(clue) { "{model.say(edit rng, clue)}." } else { "# To do" })
   }

@@ -45,16 +45,20 @@ fn title(read: draft.Draft, sources: [Str]) -> Text {
 }
 
 fn introduction(names: Cast) -> Text {
+  about_order = match names.row.order {
+    :listed => "which are listed from left to right."
+    :hidden => "whose order you must work out.\nThe first house is on the left."
+  }
+
   var text = """
-    {if names.row.house_count == 4 { "Four" } else { "Five" }} people live in a row of houses, which are listed from left to right.
+    {if names.row.house_count == 4 { "Four" } else { "Five" }} people live in a row of houses, {about_order}
     Each person has a different house, pet and job. "Left of" and "right of" mean
     at any distance, unless a clue says "directly".
     "Or" means at least one of the two, and perhaps both. With "not", it means neither.
 
     """
   for kind in puzzle.named_kinds {
-    list = kind.things(names.row.house_count).map(thing => names.name(thing)).join(", ")
-    text.add("\n{cast.heading(kind)}: {list}")
+    text.add("\n{cast.heading(kind)}: {names.public_list(kind).join(", ")}")
   }
 
   text
@@ -90,11 +94,19 @@ fn numbers_of(cited: [Clue?], clue_lines: [Size]) -> List<Size> {
 
 fn answer_table(names: Cast, answer: Arrangement) -> Text {
   var rows: List<List<Text>> = [["House", "Person", "Pet", "Job"]]
-  for house in Kind.house.things(names.row.house_count) {
+  for position in Kind.position.things(names.row.house_count) {
     rows.push(
-      [Kind.house, :person, :pet, :job].map(kind => copy names.name(answer.housemate(house, kind)))
+      [Kind.house, :person, :pet, :job].map(
+        kind => copy names.name(answer.housemate(position, kind))
+      )
     )
   }
 
-  unicode.format_table(rows, [:left, :left, :left, :left]).trim_end()
+  if names.row.order is :hidden {
+    for at, edit cells in rows {
+      cells.insert(0, if at == 0 { "Position" } else { "{at}" })
+    }
+  }
+
+  unicode.format_table(rows, rows[0].map(_ => unicode.Align.left)).trim_end()
 }

@@ -73,7 +73,7 @@ fn cited(words: Str, items: [Clue?]) -> List<Clue?> {
 
 // Checks each hint as a solver would, and returns what they say.
 fn follow_hints(row: Row, clues: [Clue?], lines: [Text]) -> List<Clue?> {
-  reader = English(english.plain_lists(row.house_count))
+  reader = English(english.plain_lists(row.house_count), row.order)
   var given = List<Clue?>()
   for line in lines {
     (citation, some(said)) = line.cut_text(": ") else panic("a hint cites nothing")
@@ -98,16 +98,21 @@ test "someone with only the handout can follow its hints to its answer" (
   ideas: List<Idea?>,
   seed: u32,
 ) {
-  row = each(model.listed_four, model.listed_five)
+  row = each(model.rows)
   size = row.house_count
   count_word = if size == 4 { "Four" } else { "Five" }
   by_line = model.finished(row, ideas.first_items(12), seed)
-  lines = english.write_out(size, by_line, seed)
+  lines = english.write_out(row, by_line, seed)
   text = of(App(lines.join("\n"))) else panic("it isn't finished")
   [_, opening, lists, clue_part, hint_part, answer_part] =
     text.split_text("\n\n").list() else panic("a section is missing")
-  expect opening.starts_with("{count_word} people") and lists == lines[..4].join("\n")
-  expect unnumbered(clue_part.lines()[1..]) == lines[4..].filter(line => not line.starts_with("#"))
+  is_hidden = row.order is :hidden
+  var given_lists = english.plain_lists(size)
+  if is_hidden { given_lists[1].sort() }
+  expect opening.starts_with("{count_word} people")
+    and lists == english.headed(given_lists).join("\n")
+  expect unnumbered(clue_part.lines()[1..])
+    == lines[if is_hidden { 5 } else { 4 }..].filter(line => not line.starts_with("#"))
 
   hint_lines = hint_part.trim_suffix("\nThe rest follows by elimination.").lines()[1..]
   given = follow_hints(row, by_line.filter(line => line is not none), unnumbered(hint_lines))
@@ -118,7 +123,8 @@ test "someone with only the handout can follow its hints to its answer" (
   expect rows.size == size
   for place, line in rows {
     [person, house, pet, job] = english.household(size, answer, place) else panic("it's not proper")
-    expect line.words().list().join(" ") == "{house} {person} {pet} {job}"
+    position = if is_hidden { "{place + 1} " } else { "" }
+    expect line.words().list().join(" ") == "{position}{house} {person} {pet} {job}"
   }
 }
 
@@ -153,4 +159,45 @@ test "the example of five is exported with all twelve of its hints" {
     yellow  Dara    cat     doctor
 
     """
+}
+
+test "saying that the order is listed changes nothing" {
+  expect of(App("{samples.harbor()}Order: listed")) == of(App(samples.harbor()))
+}
+
+// Returns what's above the hints, and the answer.
+fn without_hints(text: Str) -> (Text, Text?) {
+  whole = of(App(text)) else panic("it isn't finished")
+  (copy whole.cut_text("HINTS\n").0, whole.cut_text("\nANSWER\n").1.map(table => copy table))
+}
+
+test "a hidden order is only given away by the hints and the answer" {
+  (top, table) = without_hints(samples.hidden_harbor())
+  expect top.starts_with("""
+    Harbor Lane
+
+    Five people live in a row of houses, whose order you must work out.
+    The first house is on the left.
+    Each person has a different house, pet and job. "Left of" and "right of" mean
+    """)
+  expect top.contains("\nHouses: blue, green, red, white, yellow\n")
+  expect table == """
+    Position  House   Person  Pet     Job
+    1         white   Emil    owl     vet
+    2         green   Bram    fish    teacher
+    3         yellow  Ada     dog     baker
+    4         red     Cleo    rabbit  pilot
+    5         blue    Dara    cat     doctor
+
+    """
+  in_order = samples.hidden_harbor()
+    .replace("red, green, blue, white, yellow", "white, green, yellow, red, blue")
+  expect without_hints(in_order) == (top, table)
+}
+
+test "hidden houses are alphabetical, whatever their case and accents" {
+  houses = each("Zinc, écru, ecru, Fawn, amber", "amber, Fawn, ecru, écru, Zinc")
+  text = samples.hidden_harbor().replace("red, green, blue, white, yellow", houses)
+  names = draft.parse(text).cast else panic("a list is wrong")
+  expect introduction(names).contains("Houses: amber, ecru, écru, Fawn, Zinc\n")
 }

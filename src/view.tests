@@ -274,7 +274,7 @@ test "the verdict, the marks and the answers on the screen are the model's" (
     model.clues_from(row, ideas.first_items(12), seed, true)
   }
 
-  var lines = english.write_out(size, clues, seed)
+  var lines = english.write_out(row, clues, seed)
   for edit line in lines[..list_lines] {
     (others, some(last)) = line.cut_last(',') else panic("a list has commas")
     line = "{others}{[",", ", and", " and"][joint_choice % 3]}{last}"
@@ -336,7 +336,7 @@ test "each square of the grid says what the model knows by the caret's line" (
   before = model.answers(row, clues[..caret])
   after = before.filter(answer => model.fits(clues[caret..caret + 1], answer))
 
-  squares = screen_of(size, english.write_out(size, clues, seed), lines_up).squares()
+  squares = screen_of(size, english.write_out(row, clues, seed), lines_up).squares()
   expect Set.of(squares.map(square => (square.pairing.subject, square.pairing.object))).size
     == 6 * size * size
   for square in squares {
