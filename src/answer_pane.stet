@@ -1,4 +1,4 @@
-// Draws an answer as a table, with a row for each person.
+// Draws an answer as a table, with a row for each person. A hidden order adds their positions.
 import extra/tui { Frame, Style }
 import ./cast { Cast }
 import ./puzzle { Arrangement, HouseCount, Kind }
@@ -15,10 +15,11 @@ pub fn rows_needed(house_count: HouseCount) -> Size { house_count + 1 }
 pub fn draw(edit frame: Frame, title: Str, names: Cast, answer: Arrangement, other: Arrangement) {
   frame.put(0, 0, "─".repeat(frame.columns), Style { dim: true })
   frame.put(0, 0, "{title} ", Style { bold: true })
-  widths = column_widths(names, frame.columns)
+  kinds = if names.row.order is :hidden { copy Kind.all[..] } else { puzzle.named_kinds }
+  widths = column_widths(names, kinds, frame.columns)
   for row, person in Kind.person.things(names.row.house_count) {
     var column = 0
-    for at, kind in puzzle.named_kinds {
+    for at, kind in kinds {
       thing = answer.housemate(person, kind)
       is_different = thing != other.housemate(person, kind)
       style = if is_different { differs } else { Style {} }
@@ -30,8 +31,8 @@ pub fn draw(edit frame: Frame, title: Str, names: Cast, answer: Arrangement, oth
 }
 
 // Takes room from the widest columns until they all fit.
-fn column_widths(names: Cast, room: Size) -> List<Size> {
-  var widths = puzzle.named_kinds.map(kind => Size(min(names.widest(kind), room)))
+fn column_widths(names: Cast, kinds: [Kind], room: Size) -> List<Size> {
+  var widths = kinds.map(kind => Size(min(names.widest(kind), room)))
   while widths.sum() + gap * (widths.size - 1) > room
       and widths.find_max_by(width => width) is some(widest)
       and widths[widest] > 0 {

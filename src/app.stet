@@ -8,13 +8,16 @@ import ./review { Review }
 
 const lines_per_page = 10
 
+// A small screen has room for the answers, the rest of the grid or the grid's positions, but only
+// for one.
+pub type Page = answers | grid | positions
+
 pub type App {
   pub readonly editor: Editor,
   clipboard: Clipboard = Clipboard(),
   pub readonly review: Review,
   pub readonly insight: Insight,
-  // A small screen has room for the answers or for the whole grid, and not for both.
-  pub hides_answers: Bool = false,
+  pub page: Page = :answers,
   pub shows_help: Bool = false,
   // How the last command went. This takes the note's place until the next edit or move.
   pub notice: Text = "",
@@ -33,6 +36,8 @@ pub fn App.new(text: Str) -> App {
   review = Review(draft.parse(editor.text()))
   App { insight: insight.at_line(review, caret_line_of(editor)), editor, review }
 }
+
+pub fn App.is_order_hidden(self) -> Bool { @review.draft.cast?.row.order == :hidden }
 
 // Lines are counted from 0 everywhere but in what the designer reads.
 pub fn App.caret_line(self) -> Size { caret_line_of(@editor) }

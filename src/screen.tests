@@ -5,11 +5,12 @@ import ./puzzle { Arrangement, Clue, Thing }
 
 // This has room for the longest made-up sentence on one row, the whole grid and two answers.
 pub const size = (260, 60)
-const findings_column = 200
+
+const positions: List<Text> = ["1st", "2nd", "3rd", "4th", "5th"]
 
 data Cell { char: Char, style: Style }
 
-pub type Screen { rows: List<List<Cell>>, house_count: Size }
+pub type Screen { rows: List<List<Cell>>, house_count: Size, is_standard: Bool }
 
 pub fn Screen.new(frame: Frame, house_count: Size) -> Screen {
   rows = frame.runs().map(runs => {
@@ -19,7 +20,7 @@ pub fn Screen.new(frame: Frame, house_count: Size) -> Screen {
     cells
   })
 
-  Screen { rows, house_count }
+  Screen { rows, house_count, is_standard: frame.columns == 80 }
 }
 
 fn text_of(cells: [Cell]) -> Text { cells.map(cell => "{cell.char}").join("").trim() }
@@ -34,20 +35,35 @@ pub fn Screen.mark(self, line: Size) -> (Char, Bool) {
 }
 
 fn Screen.thing_named(self, name: Str) -> Thing {
+  if positions.find_where(each => each == name) is some(at) { return 20 + at }
   for kind, names in english.plain_lists(@house_count) {
-    if names.find_where(each => each == name) is some(at) { return 5 * kind + at }
+    if names.find_where(each => @can_show(each, name)) is some(at) { return 5 * kind + at }
   }
 
   panic("nothing is called {name}")
 }
 
-fn Screen.findings(self) -> List<List<Cell>> { @rows[1..].map(row => copy row[findings_column..]) }
+// Names are only cut short on a standard screen.
+fn Screen.can_show(self, name: Str, shown: Str) -> Bool {
+  name == shown or @is_standard and shown.size >= 3 and name.starts_with(shown.trim_suffix("…"))
+}
+
+fn Screen.findings(self) -> List<List<Cell>> {
+  @rows[1..].map(row => copy row[if @is_standard { 42 } else { 200 }..])
+}
 
 pub data Square { pairing: Clue, sign: Char, is_highlighted: Bool }
 
+pub fn Screen.squares(self) -> List<Square> { @squares_in(@findings()) }
+
+// Reads both halves of a standard screen's page of positions.
+pub fn Screen.position_squares(self) -> List<Square> {
+  @squares_in(@findings().map(row => copy row[..19]))
+    + @squares_in(@findings().map(row => copy row[19..]))
+}
+
 // Finds what each square is about from the names that are drawn beside it and above it.
-pub fn Screen.squares(self) -> List<Square> {
-  rows = @findings()
+fn Screen.squares_in(self, rows: [List<Cell>]) -> List<Square> {
   first_rule = rows.find_where(row => row.any(cell => cell.char == '┼')) else return []
   var squares = List<Square>()
   for row in rows {
@@ -64,7 +80,7 @@ pub fn Screen.squares(self) -> List<Square> {
   squares
 }
 
-// A row has a person's house, pet and job, and says whether each is starred.
+// A row has a person's house, pet, job and any position, and says whether each is starred.
 pub type Table { rows: List<List<(Thing, Bool)>> }
 
 pub fn Screen.table(self, title: Str) -> Table? {
@@ -84,7 +100,8 @@ pub fn Table.arrangement(self) -> Arrangement {
   var found = Arrangement { places: [4; 25] }
   for place in 0..5 { found.places[20 + place] = place }
   for row in @rows {
-    for (thing, _) in row { found.places[thing] = row[1].0 - 5 }
+    place = if row.size == 5 { row[4].0 - 20 } else { row[1].0 - 5 }
+    for (thing, _) in row { found.places[thing] = place }
   }
 
   found

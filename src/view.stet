@@ -2,7 +2,7 @@
 import extra/term_ui as ui
 import extra/tui { Style }
 import ./answer_pane
-import ./app { App }
+import ./app { App, Page }
 import ./cast { Cast }
 import ./grid_pane
 import ./help
@@ -22,6 +22,14 @@ table color_of(verdict: Verdict) -> tui.Color {
   :finished(_)                 => :green
 }
 
+// Where Tab goes, and what the bottom line calls that.
+table next_page(page: Page, is_order_hidden: Bool) -> (Page, Str) {
+  :answers | false => (:grid, "whole grid")
+  :answers | true  => (:grid, "more grid")
+  :grid    | true  => (:positions, "positions")
+  _        | _     => (:answers, "answers")
+}
+
 // This runs again after every key or timer, so the state is only changed inside a handler.
 pub fn show(edit app: App) {
   ui.intercept_keys(event => {
@@ -30,9 +38,8 @@ pub fn show(edit app: App) {
   })
 
   if ui.is_pressed(:function(1), help: "help") { app.shows_help = true }
-  if ui.is_pressed(:tab, help: if app.hides_answers { "answers" } else { "whole grid" }) {
-    app.hides_answers = not app.hides_answers
-  }
+  (next, label) = next_page(app.page, app.is_order_hidden())
+  if ui.is_pressed(:tab, help: label) { app.page = next }
 
   if ui.is_pressed(:char('q'), mods: :ctrl, help: "quit") { ui.quit() }
   ui.on_event(event => app.handle(event))
@@ -72,7 +79,7 @@ fn text_and_note(app: App) {
 fn findings(app: App) {
   names = app.review.draft.cast else return
   ui.column(height: :fill, () => known(app, names))
-  if app.hides_answers { return }
+  if app.page is not :answers { return }
   match app.review.verdict {
     :too_weak(first, second) => {
       answer_table("One answer", names, first, second)
@@ -88,7 +95,11 @@ fn known(app: App, names: Cast) {
   facts = app.insight.known else return ui.text("Nothing fits the clues up to line {line}.")
   squares = puzzle.pairings(names.row).size
   ui.label("Known by line {line}: {facts.size} of {squares} squares", style: Style { bold: true })
-  ui.canvas((edit frame) => grid_pane.draw(edit frame, names, app.insight))
+  if app.page is :positions and app.is_order_hidden() {
+    ui.canvas((edit frame) => grid_pane.draw_positions(edit frame, names, app.insight))
+  } else {
+    ui.canvas((edit frame) => grid_pane.draw(edit frame, names, app.insight))
+  }
 }
 
 fn answer_table(title: Str, names: Cast, answer: Arrangement, other: Arrangement) {

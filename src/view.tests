@@ -266,7 +266,7 @@ test "the verdict, the marks and the answers on the screen are the model's" (
   has_nonsense: Bool,
   joint_choice: u8,
 ) {
-  row = each(model.listed_four, model.listed_five)
+  row = each(model.rows)
   size = row.house_count
   clues = if is_completed {
     model.finished(row, ideas.first_items(12), seed)
@@ -305,9 +305,10 @@ test "the verdict, the marks and the answers on the screen are the model's" (
 }
 
 fn expect_marks(shown: Screen, row: Row, clues: [Clue?], has_conflict: Bool) {
+  first_clue = if row.order is :hidden { list_lines + 1 } else { list_lines }
   var culprits = List<Clue?>()
   for at, line in clues {
-    mark = shown.mark(list_lines + at)
+    mark = shown.mark(first_clue + at)
     if mark == ('!', false) {
       culprits.push(line)
       continue
@@ -327,7 +328,7 @@ test "each square of the grid says what the model knows by the caret's line" (
   seed: u32,
   caret_choice: u8,
 ) {
-  row = each(model.listed_four, model.listed_five)
+  row = each(model.rows)
   size = row.house_count
   made_up = model.clues_from(row, ideas.first_items(12), seed, false) + [none]
   clues = model.head_start(row, seed) + made_up
@@ -338,7 +339,7 @@ test "each square of the grid says what the model knows by the caret's line" (
 
   squares = screen_of(size, english.write_out(row, clues, seed), lines_up).squares()
   expect Set.of(squares.map(square => (square.pairing.subject, square.pairing.object))).size
-    == 6 * size * size
+    == size * size * (if row.order is :hidden { 10 } else { 6 })
   for square in squares {
     expect square.sign == sign_for(square.pairing, after)
     expect square.is_highlighted == (square.sign != sign_for(square.pairing, before))
@@ -534,4 +535,64 @@ test "a house named first wins over the position, until the order is hidden" {
   hidden = screen_after("{text}\nAnn lives in the second house.", "\rOrder: hidden{to_top}{down}")
   expect hidden.contains(" 2 ? Houses:") and hidden.contains("Not started")
   expect hidden.contains("With a hidden order, no house can be")
+}
+
+test "any key that shows more can be pressed at any size" (columns: u8, rows: u8, tabs: u8) {
+  expect frame_after(samples.hidden_harbor(), "\t".repeat(tabs % 3), (columns, rows)).rows == rows
+}
+
+test "mirror images are different answers, with just their positions starred" {
+  var text: Text = samples.hidden_lists
+  for (person, house, pet, job) in [
+    ("Ann", "red", "cat", "baker"),
+    ("Bob", "green", "dog", "doctor"),
+    ("Cara", "blue", "fish", "pilot"),
+  ] {
+    text.add(
+      "{person} lives in the {house} house.\n{person} owns the {pet}.\n{person} is the {job}.\n"
+    )
+  }
+
+  text.add("Ann lives next to Bob.\nBob lives next to Cara.\nAnn lives at one end.\n")
+  weak = screen_after(text, "")
+  expect weak.contains("Too weak") and weak.contains("128 of 160") and weak.count("*") == 8
+  expect table_in(weak, "One answer", 4) == [
+    "Ann   red    cat     baker  *1st",
+    "Bob   green  dog     doctor *2nd",
+    "Cara  blue   fish    pilot  *3rd",
+    "Dev   white  parrot  vet    *4th",
+  ]
+  expect table_in(weak, "Another answer", 4).map(row => copy row.last_bytes(4))
+    == ["*4th", "*3rd", "*2nd", "*1st"]
+
+  finished = screen_after(text, "The white house is left of the green house.")
+  expect finished.contains("Finished")
+  expect table_in(finished, "The answer", 4).map(row => copy row.last_bytes(4))
+    == [" 4th", " 3rd", " 2nd", " 1st"]
+}
+
+test "Tab goes through the pages, and only has one for positions while the order is hidden" {
+  for tabs, label in ["more grid", "positions", "answers", "more grid"] {
+    shown = screen_after(samples.hidden_harbor(), "\t".repeat(tabs))
+    expect shown.lines()[23].contains(label) and shown.contains("The answer") == (tabs % 3 == 0)
+  }
+
+  expect screen_after(five, "\t\t") == screen_after(five, "")
+  expect screen_after("{five}\nOrder: hidden", "\t\t\x7f").count("·") == 150
+}
+
+test "at 80 by 24, Tab brings every square of a hidden puzzle into view" (
+  ideas: List<Idea?>,
+  seed: u32,
+) {
+  row = each(model.hidden_four, model.hidden_five)
+  clues = model.clues_from(row, ideas.first_items(12), seed, false)
+  text = english.write_out(row, clues, seed).join("\n")
+  grid = Screen(frame_after(text, "\t"), row.house_count).squares()
+  positions = Screen(frame_after(text, "\t\t"), row.house_count).position_squares()
+
+  // These are compared with the model above.
+  all = screen_of(row.house_count, text.lines().map(line => copy line), 0).squares()
+  expect all.size == 10 * row.house_count * row.house_count
+  expect Set.of(grid + positions) == Set.of(all)
 }
