@@ -76,6 +76,9 @@ pub fn subjects(relation: Relation, is_denied: Bool, objects: Places) -> Places 
     }
   }
 
+  // Solving spends most of its time here, and this is the commonest case.
+  if not is_denied and relation is :same_house { return objects & everywhere }
+
   var found: Places = 0
   for object in 0..max_houses {
     if has(objects, object) {

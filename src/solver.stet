@@ -136,7 +136,10 @@ fn narrowed(row: Row, clues: [Clue?], start: Board) -> Board? {
 
     before = board
     for line in clues {
-      if line is some(clue) { apply_clue(edit board, clue) }
+      if line is some(clue) {
+        apply_clue(edit board, clue)
+        if row.order is :hidden { apply_last_choice(edit board, clue) }
+      }
     }
 
     for thing in 0..thing_count {
@@ -175,6 +178,33 @@ fn apply_clue(edit board: Board, clue: Clue) {
     by_alternative = places.subjects(clue.relation, false, board[clue.alternative])
     confine(edit board, clue.subject, places.either(by_object, by_alternative))
   }
+}
+
+// Once one object of an "or" is ruled out, the clue says where the other is. A hidden order needs
+// this to be solved promptly. A listed one does without, since it would change which answers are
+// found.
+fn apply_last_choice(edit board: Board, clue: Clue) {
+  claim has_shrunk(board, old board)
+  claim every arrangement: Arrangement {
+    if is_true(clue, arrangement) and allows(old board, arrangement) { allows(board, arrangement) }
+  }
+
+  if clue.is_denied or clue.object == clue.alternative { return }
+  if is_ruled_out(board, clue.subject, clue.relation, clue.object) {
+    apply_relation(edit board, clue.subject, clue.relation, false, clue.alternative)
+  } else if is_ruled_out(board, clue.subject, clue.relation, clue.alternative) {
+    apply_relation(edit board, clue.subject, clue.relation, false, clue.object)
+  }
+}
+
+fn is_ruled_out(board: Board, subject: Thing, relation: Relation, object: Thing) -> Bool {
+  claim every arrangement: Arrangement {
+    if result and allows(board, arrangement) {
+      not puzzle.are_related(arrangement.places[subject], relation, arrangement.places[object])
+    }
+  }
+
+  places.both(board[subject], places.subjects(relation, false, board[object])) == 0
 }
 
 fn apply_relation(

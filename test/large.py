@@ -1,5 +1,5 @@
 #!/usr/bin/env python3
-"""Runs the built program, $PROGRAM, on puzzles of five that are far longer than any real one."""
+"""Runs the built program, $PROGRAM, on puzzles of five that are far longer or slower than any real one."""
 import fcntl
 import os
 import pty
@@ -46,6 +46,14 @@ def true_clue():
     return f"{someone(a)} {'lives' if holds(a, b) else 'does not live'} {words} {someone(b)}."
 
 
+def either_clue():
+    house = random.randrange(5)
+    subject, match = random.sample(range(4), 2)
+    names = lambda at: [f"the person in the {HOUSES[at]} house", PEOPLE[at], f"the {PETS[at]} owner", f"the {JOBS[at]}"]
+    objects = [names(house)[match], random.choice(names(random.randrange(5)))]
+    return f"{names(house)[subject]} is {' or '.join(random.sample(objects, 2))}."
+
+
 def play(name, clues, steps):
     """Opens a puzzle, and for each step types its keys and waits for its text."""
     with open(f"{name}.txt", "w") as file:
@@ -85,6 +93,20 @@ play("weak", weak * (CLUE_COUNT // len(weak)) + circle, [
     ("", "Too weak"),
     ("\x1b[A", f"Known by line {len(LISTS) + CLUE_COUNT}"),
     ("\rThe pilot lives next to the baker", "Conflict"),
+])
+
+# With a hidden order, the houses need clues of their own.
+hidden = ["Order: hidden"] + clues[:250] + ["The red house is the first house."]
+hidden += [f"{person} lives in the {house} house." for person, house in zip(PEOPLE, HOUSES)]
+play("hidden", hidden, [("", "250 of 250"), ("\x05", "Exported"), ("\rAda owns the cat", "Conflict")])
+with open("hidden.export.txt") as file:
+    rows = [line.split() for line in file.read().splitlines()[-5:]]
+assert rows == [[str(at + 1)] + row for at, row in enumerate(ANSWER)]
+
+# The slowest hidden puzzles are those whose clues all have an "or", and none says where anyone is.
+choices = [either_clue() for _ in range(25)]
+play("choices", ["Order: hidden"] + choices[:1], [("", "Too weak")] + [
+    (f"\r{clue}", f"Known by line {len(LISTS) + 3 + at}") for at, clue in enumerate(choices[1:])
 ])
 
 # An export's name may be a pipe, which nobody will ever write to.
