@@ -15,12 +15,16 @@ const patterns: List<Text> = [
   "Ann does not own the cat.",
   "The baker is not the cat owner.",
   "The person in the red house is Bob.",
+  "Ann lives in the first house.",
+  "The red house is left of Ann.",
+  "The red house is at one end.",
+  "The red house is the last house.",
 ]
 
 const keys: List<Text> = [
   "Ctrl-Z, Ctrl-R  undo, redo",
   "Ctrl-K, Ctrl-Y  cut to end, paste",
-  "Tab             whole grid",
+  "Tab             more of the grid",
   "Ctrl-S          save now",
   "Ctrl-E          export",
   "Ctrl-Q          save and quit",
@@ -34,8 +38,9 @@ const marks: List<Text> = [
 
 const remarks = """
   Any verb can be denied, and can take two objects joined by "or".
-  Houses are listed from left to right, and "left of" means at any distance.
-  A line that starts with # is a comment.
+  Houses are listed from left to right, unless a line says "Order: hidden".
+  Positions are first to fifth, last and middle, counted from the left.
+  "Left of" means at any distance. A line that starts with # is a comment.
   """
 
 // Returns true when the page is dismissed.

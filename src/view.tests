@@ -231,6 +231,24 @@ test "F1 shows the help, which keeps keys from the text until it's closed" {
   expect closed.contains(" 5 ? Ann") and not closed.contains("is a comment.")
 }
 
+test "the help fits a standard screen, with the heading and the clues about positions" {
+  shown = screen_after(samples.lists, "\x1bOP")
+  for part in [
+    "Help (Esc closes this)",
+    "Ann owns the cat.",
+    "The red house is the last house.",
+    "Order: hidden",
+    "more of the grid",
+    "is a comment.",
+  ] {
+    expect shown.contains(part)
+  }
+
+  expect not shown.contains("…")
+    and shown.cut_text("is a comment.").1 is some(rest)
+    and rest.contains("──────")
+}
+
 type Step = key(tui.Key, tui.Mods) | paste(Text) | clue(u8) | take_back | arrow(Bool)
 
 test "after any keys, the findings are those of the text as it stands" (steps: List<Step>) {
