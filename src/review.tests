@@ -68,3 +68,11 @@ test "where a house stands is only news if the order is hidden" {
 test "an order that isn't understood keeps a puzzle from being finished" {
   expect review_of("{samples.finished}Order: hiden").verdict is :unconfirmed
 }
+
+const zebra: [u8] = embed "../examples/zebra.txt"
+
+test "the hidden example is finished, and needs each of its clues" {
+  review = review_of(zebra.utf8_lossy())
+  expect review.draft.cast?.row.order == :hidden
+  expect review.verdict is :finished(_) and review.marks.all(mark => mark is :unmarked)
+}
