@@ -1,6 +1,10 @@
+import random
 import ./english { English }
+import ./insight
+import ./messages
 import ./model { Idea }
 import ./puzzle { Clue, Row }
+import ./review
 import ./samples
 
 test "a puzzle that isn't finished has no handout" {
@@ -200,4 +204,43 @@ test "hidden houses are alphabetical, whatever their case and accents" {
   text = samples.hidden_harbor().replace("red, green, blue, white, yellow", houses)
   names = draft.parse(text).cast else panic("a list is wrong")
   expect introduction(names).contains("Houses: amber, ecru, écru, Fawn, Zinc\n")
+}
+
+// All that the designer is told about her clues, in words that don't depend on the lists' order.
+fn findings(text: Str, line: Size) -> (Text, List<review.Mark>, List<Text>?, List<Text>) {
+  reviewed = App(text).review
+  names = reviewed.draft.cast else panic("a list is wrong")
+  found = insight.at_line(reviewed, line)
+  known = found.known.map(facts => facts.map(fact => wording.fact(names, fact)).sorted())
+  gained = found.gained.map(fact => wording.fact(names, fact)).sorted()
+  (messages.verdict(reviewed), reviewed.marks, known, gained)
+}
+
+test "rearranging hidden houses changes no finding, and nothing above the hints" (
+  ideas: List<Idea?>,
+  seed: u32,
+  is_completed: Bool,
+  allows_lies: Bool,
+) {
+  row = each(model.hidden_four, model.hidden_five)
+  var rng = random.new(seed)
+  clues = if is_completed {
+    model.finished(row, ideas.first_items(12), seed)
+  } else {
+    // These needn't be few enough for the model, so any of them may go.
+    model.clues_from(row, ideas.first_items(12), seed, allows_lies).filter(_ => rng.below(3) > 0)
+  }
+
+  var lines = english.write_out(row, clues, seed), lists = english.plain_lists(row.house_count)
+  lines.push("{english.pick(edit rng, ["", "# "])}The red house is at one end.")
+  text = lines.join("\n")
+  rng.shuffle(edit lists[1])
+  lines[1] = english.headed(lists)[1]
+  rearranged = lines.join("\n")
+
+  line = rng.below(lines.size)
+  expect findings(rearranged, line) == findings(text, line)
+  if App(text).review.verdict is :finished(_) {
+    expect without_hints(rearranged) == without_hints(text)
+  }
 }

@@ -194,3 +194,42 @@ pub spec fn is_answer(row: Row, clues: [Clue?], arrangement: Arrangement) -> Boo
     if clues[line] is some(clue) { is_true(clue, arrangement) }
   }
 }
+
+// A thing's number after two names have changed places in a list.
+spec fn swapped(thing: Int, a: Int, b: Int) -> Int {
+  if thing == a { b } else if thing == b { a } else { thing }
+}
+
+// With a hidden order, the Houses list gives nothing away. If two of its names change places, the
+// same clues have the same answers.
+pub proof fn houses_can_be_swapped(
+  row: Row,
+  a: Thing,
+  b: Thing,
+  clues: [Clue?],
+  new_clues: [Clue?],
+  answer: Arrangement,
+  new_answer: Arrangement,
+) {
+  require row.order is :hidden
+  require kind_of(a) is :house and is_listed(row.house_count, a)
+  require kind_of(b) is :house and is_listed(row.house_count, b)
+  require every thing in 0..thing_count {
+    new_answer.places[swapped(thing, a, b)] == answer.places[thing]
+  }
+
+  require new_clues.size == clues.size and every line in 0..clues.size {
+    if clues[line] is some(clue) {
+      new_clues[line] is some(new_clue)
+        and new_clue.relation == clue.relation
+        and new_clue.is_denied == clue.is_denied
+        and new_clue.subject == swapped(clue.subject, a, b)
+        and new_clue.object == swapped(clue.object, a, b)
+        and new_clue.alternative == swapped(clue.alternative, a, b)
+    } else {
+      new_clues[line] is none
+    }
+  }
+
+  claim is_answer(row, new_clues, new_answer) == is_answer(row, clues, answer)
+}
