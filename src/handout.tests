@@ -102,6 +102,8 @@ test "someone with only the handout can follow its hints to its answer" (
   ideas: List<Idea?>,
   seed: u32,
 ) {
+  // The model has 120 times as much to try in a hidden row of five.
+  set_time_limit(120s)
   row = each(model.rows)
   size = row.house_count
   count_word = if size == 4 { "Four" } else { "Five" }

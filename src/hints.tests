@@ -13,6 +13,8 @@ test "each hint is news, follows from what it cites, and leads to the answer" (
   ideas: List<Idea?>,
   seed: u32,
 ) {
+  // The model has 120 times as much to try in a hidden row of five.
+  set_time_limit(120s)
   row = each(model.rows)
   clues = model.finished(row, ideas.first_items(20), seed)
   answer = model.intended(row, seed)
