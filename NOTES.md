@@ -1,7 +1,10 @@
 # Notes
 
 ## Open questions
-None.
+- Which dimmed clues should an export keep, when they can't all go? Two clues that say the same thing
+  are both dimmed, and without both the solvers may get a puzzle with several answers, against
+  rule 6. For now the export keeps as many as it needs, favoring the earlier ones, and the notice
+  only counts those that were left out. It could instead refuse, and have me choose.
 
 ## Rules that must always hold
 1. My puzzle is called finished only when exactly one arrangement of the names that I listed fits
@@ -20,6 +23,9 @@ None.
    had.
 10. With a hidden order, rearranging my Houses list changes no verdict, mark or known fact, and
     nothing in the export above its hints.
+11. Exporting never changes my text.
+12. A clue that isn't dimmed is always in the export, and a puzzle with nothing dimmed is exported
+    whole.
 
 ## Other rules
 - What's "known by the caret's line" is what follows from the clues on that line and above it. The
@@ -65,7 +71,10 @@ None.
 - An export is refused if a link makes its file the puzzle's own, however often Ctrl-E is pressed.
 - The offer to replace an export's file stands for as long as it's on the screen, even if the file
   changes again. Any other key or paste takes it away, and so does a second Ctrl-E that fails.
-- An export has every clue as it was written, even a dimmed one, and no comments.
+- An export leaves out the dimmed clues one at a time, from the last to the first, and keeps any that
+  has become needed by its turn. So it needs every clue that it has, though another choice might
+  have fewer. The file is what I'd get by deleting the left-out lines and exporting.
+- An export has its clues as they were written, in order and numbered from 1, and no comments.
 - With a hidden order, an export lists the houses alphabetically, ignoring case, accents and periods.
   Its answer runs from left to right, with the positions numbered from 1.
 - Each hint is the new match that was found to need the fewest clues, and then the fewest earlier
