@@ -124,6 +124,17 @@ pub fn is_redundant(row: Row, clues: [Clue?], line: Size) -> Bool {
   clues[line] is some(clue) and follows(row, without_line(clues, line), clue)
 }
 
+// Blanks out the redundant clues. They may only be redundant because of each other, so they go one
+// at a time, keeping earlier ones where there's a choice.
+pub fn without_spares(row: Row, clues: [Clue?]) -> List<Clue?> {
+  var kept = copy clues
+  for line in reverse 0..clues.size {
+    if is_redundant(row, kept, line) { kept[line] = none }
+  }
+
+  kept
+}
+
 // Blanks out every clue that a conflict doesn't need. Of several conflicts, this keeps the one that
 // ends first.
 pub fn conflict(row: Row, clues: [Clue?]) -> List<Clue?> {

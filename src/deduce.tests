@@ -26,6 +26,21 @@ test "a clue is redundant just when it rules nothing out" (ideas: List<Idea?>, s
   }
 }
 
+test "without its spares, a puzzle has the same answers and needs each clue" (
+  ideas: List<Idea?>,
+  seed: u32,
+) {
+  row = each(model.rows)
+  clues = model.head_start(row, seed) + model.clues_from(row, ideas.first_items(12), seed, false)
+  all = model.answers(row, clues)
+  kept = without_spares(row, clues)
+  expect model.answers(row, kept, limit: all.size + 1) == all
+  for line in lines_of(kept) {
+    expect kept[line] == clues[line]
+    expect model.answers(row, kept[..line] + kept[line + 1..], limit: all.size + 1).size > all.size
+  }
+}
+
 test "a conflict has no answer, and needs each of its clues" (ideas: List<Idea?>, seed: u32) {
   row = each(model.rows)
   clues = model.clues_from(row, ideas, seed, true)
@@ -45,6 +60,15 @@ fn lives_in(person: puzzle.Place, house: puzzle.Place) -> Clue {
 test "of two conflicts, the one that ends first is kept" {
   clues: List<Clue?> = [lives_in(0, 0), lives_in(1, 1), none, lives_in(2, 1), lives_in(3, 0)]
   expect lines_of(conflict(model.listed_five, clues)) == [1, 3]
+}
+
+test "of clues that are only redundant because of each other, the earliest are kept" {
+  copies: List<Clue?> = [lives_in(0, 0), none, lives_in(1, 1), lives_in(0, 0), lives_in(0, 0)]
+  expect lines_of(without_spares(model.listed_four, copies)) == [0, 2]
+
+  // Any three of these give the fourth.
+  everyone: List<Clue?> = [lives_in(0, 0), lives_in(1, 1), lives_in(2, 2), lives_in(3, 3)]
+  expect lines_of(without_spares(model.listed_four, everyone)) == [0, 1, 2]
 }
 
 test "a fact's reasons are the earliest clues that show it" {
