@@ -20,7 +20,7 @@ pub fn of(state: App) -> Text? {
   names = state.review.draft.cast else panic("a finished puzzle has its lists")
   text = state.editor.text()
   sources = text.split('\n').list()
-  clues = state.review.draft.clues()
+  clues = deduce.without_spares(names.row, state.review.draft.clues())
   clue_lines = deduce.lines_of(clues)
   steps = hints.suggest(names.row, clues, answer)
 

@@ -117,11 +117,13 @@ test "someone with only the handout can follow its hints to its answer" (
   if is_hidden { given_lists[1].sort() }
   expect opening.starts_with("{count_word} people")
     and lists == english.headed(given_lists).join("\n")
-  expect unnumbered(clue_part.lines()[1..])
-    == lines[if is_hidden { 5 } else { 4 }..].filter(line => not line.starts_with("#"))
+
+  kept = model.exported(row, by_line)
+  sentences = lines[if is_hidden { 5 } else { 4 }..]
+  expect unnumbered(clue_part.lines()[1..]) == deduce.lines_of(kept).map(line => sentences[line])
 
   hint_lines = hint_part.trim_suffix("\nThe rest follows by elimination.").lines()[1..]
-  given = follow_hints(row, by_line.filter(line => line is not none), unnumbered(hint_lines))
+  given = follow_hints(row, kept.filter(line => line is not none), unnumbered(hint_lines))
   answer = model.intended(row, seed)
   expect model.answers(row, given, limit: 2) == [answer]
 
@@ -167,13 +169,82 @@ test "the example of five is exported with all twelve of its hints" {
     """
 }
 
+fn text_of(source: Str) -> Text { of(App(source)) else panic("it isn't finished") }
+
+fn clues_in(text: Str) -> List<Text> {
+  section = text.cut_text("\nCLUES\n").1 else panic("it has no clues")
+  unnumbered(section.cut_text("\n\n").0.lines())
+}
+
+test "a puzzle with nothing dimmed is exported whole" {
+  expect clues_in(text_of(samples.harbor())) == samples.harbor().lines()[6..].map(line => copy line)
+}
+
+test "dimmed clues are left out wherever they are, and the rest are numbered with no gaps" {
+  text = text_of(each("{samples.harbor()}Dara is not the pilot.", samples.harbor_with_spares()))
+  expect text == text_of(samples.harbor())
+  expect text.contains("\n 1. The pilot lives directly right of the dog owner.\n")
+    and text.contains("\n 6. The vet lives at one end.\n")
+}
+
+test "the hints cite clues by their numbers in the export" {
+  spare = "The red house is left of the green house."
+  text =
+    text_of("Title: Elm Row\n{samples.lists.replace("teacher", "vet")}\n{spare}\n{samples.clues}")
+  expect clues_in(text) == samples.clues.lines().map(line => copy line)
+  expect text.contains("\nHINTS\n 1. From clue 1: Ann owns the cat.\n")
+}
+
+test "a dimmed clue is left out with a hidden order too" {
+  text = text_of(samples.zebra().replace("Kofi lives", "Lena lives at one end.\nKofi lives"))
+  expect text == text_of(samples.zebra()) and clues_in(text).size == 12
+}
+
+test "of two dimmed clues that the puzzle needs one of, the first is exported" {
+  (plain, again) = each(
+    (samples.finished, "The cat owner is Ann."),
+    (samples.harbor(), "Ada lives in the middle house."),
+    (samples.zebra(), "The dog owner is Ines."),
+  )
+  expect App(plain + again).review.lines_marked(:redundant).size == 2
+  expect text_of(plain + again) == text_of(plain)
+}
+
+test "a puzzle whose clues are all dimmed is still exported with enough of them" {
+  twice = samples.finished + samples.clues
+  expect App(twice).review.lines_marked(:redundant).size == 14
+  expect text_of(twice) == text_of(samples.finished)
+}
+
+test "an export is that of the text with some dimmed lines deleted, and none still dimmed" (
+  row: Row,
+  ideas: List<Idea?>,
+  seed: u32,
+) {
+  lines = english.write_out(row, model.finished(row, ideas.first_items(12), seed), seed)
+  reviewed = App(lines.join("\n")).review
+  text = text_of(lines.join("\n"))
+  var unmatched = clues_in(text), remaining = List<Text>()
+  for at, line in lines {
+    if unmatched.first() == line {
+      remaining.push(unmatched.remove(0))
+    } else if reviewed.marks[at] is not :redundant {
+      expect reviewed.draft.lines[at] is not :clue(_)
+      remaining.push(line)
+    }
+  }
+
+  expect unmatched.is_empty() and text_of(remaining.join("\n")) == text
+  expect App(remaining.join("\n")).review.lines_marked(:redundant).is_empty()
+}
+
 test "saying that the order is listed changes nothing" {
   expect of(App("{samples.harbor()}Order: listed")) == of(App(samples.harbor()))
 }
 
 // Returns what's above the hints, and the answer.
 fn without_hints(text: Str) -> (Text, Text?) {
-  whole = of(App(text)) else panic("it isn't finished")
+  whole = text_of(text)
   (copy whole.cut_text("HINTS\n").0, whole.cut_text("\nANSWER\n").1.map(table => copy table))
 }
 

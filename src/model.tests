@@ -170,6 +170,17 @@ pub fn finished(row: Row, ideas: [Idea?], seed: u32) -> List<Clue?> {
   clues
 }
 
+// Takes a finished puzzle. From the last line up, deletes each that the puzzle can still do
+// without.
+pub fn exported(row: Row, clues: [Clue?]) -> List<Clue?> {
+  var kept = copy clues
+  for line in reverse 0..clues.size {
+    if answers(row, kept[..line] + kept[line + 1..], limit: 2).size == 1 { kept[line] = none }
+  }
+
+  kept
+}
+
 test "the model has every arrangement" {
   expect orders_of_four.size == 24 and orders_of_five.size == 120
   expect Set.of(answers(listed_four, []).map(answer => answer.places)).size == 24 * 24 * 24

@@ -69,10 +69,8 @@ test "an order that isn't understood keeps a puzzle from being finished" {
   expect review_of("{samples.finished}Order: hiden").verdict is :unconfirmed
 }
 
-const zebra: [u8] = embed "../examples/zebra.txt"
-
 test "the hidden example is finished, and needs each of its clues" {
-  review = review_of(zebra.utf8_lossy())
+  review = review_of(samples.zebra())
   expect review.draft.cast?.row.order == :hidden
   expect review.verdict is :finished(_) and review.marks.all(mark => mark is :unmarked)
 }

@@ -29,6 +29,18 @@ const harbor_bytes: [u8] = embed "../examples/harbor.txt"
 // A finished puzzle of five, whose clues are on lines 7 to 16.
 pub fn harbor() -> Text { harbor_bytes.utf8_lossy() }
 
+// The same, with two dimmed clues among the others.
+pub fn harbor_with_spares() -> Text {
+  harbor()
+    .replace("The pilot lives", "Dara is not the pilot.\nThe pilot lives")
+    .replace("The vet lives", "# spare\nThe pilot does not own the cat.\nThe vet lives")
+}
+
+const zebra_bytes: [u8] = embed "../examples/zebra.txt"
+
+// A finished puzzle of five, whose order is hidden.
+pub fn zebra() -> Text { zebra_bytes.utf8_lossy() }
+
 // The heading is on line 5, so the first clue after it is on line 6.
 pub const hidden_lists = """
   People: Ann, Bob, Cara, Dev
