@@ -8,7 +8,10 @@ import ./hints { Hint }
 import ./puzzle { Arrangement, Clue, Kind }
 import ./wording { numbered }
 
-pub fn of(state: App) -> Text? {
+// The count is of the designer's clues that the text doesn't have.
+pub data Handout { text: Text, left_out_count: Size }
+
+pub fn of(state: App) -> Handout? {
   claim (result is not none) == (state.review.verdict is :finished(_))
 
   // The table that's written is of the puzzle's one answer.
@@ -20,7 +23,8 @@ pub fn of(state: App) -> Text? {
   names = state.review.draft.cast else panic("a finished puzzle has its lists")
   text = state.editor.text()
   sources = text.split('\n').list()
-  clues = deduce.without_spares(names.row, state.review.draft.clues())
+  written = state.review.draft.clues()
+  clues = deduce.without_spares(names.row, written)
   clue_lines = deduce.lines_of(clues)
   steps = hints.suggest(names.row, clues, answer)
 
@@ -31,7 +35,10 @@ pub fn of(state: App) -> Text? {
     "HINTS\n{hint_list(names, steps, clue_lines, answer)}",
     "ANSWER\n{answer_table(names, answer)}",
   ]
-  "{sections.join("\n\n")}\n"
+  Handout {
+    text: "{sections.join("\n\n")}\n",
+    left_out_count: deduce.lines_of(written).size - clue_lines.size,
+  }
 }
 
 fn title(read: draft.Draft, sources: [Str]) -> Text {

@@ -7,20 +7,21 @@ import ./puzzle { Clue, Row }
 import ./review
 import ./samples
 
+fn text_of(source: Str) -> Text { of(App(source))?.text else panic("it isn't finished") }
+
 test "a puzzle that isn't finished has no handout" {
   text = each("", samples.lists, "{samples.finished}Ann is Bob", "{samples.finished}Hello")
   expect of(App(text)) is none
 }
 
-expect of(App(samples.finished)) is some(text) and text.starts_with("Logic puzzle\n")
+expect text_of(samples.finished).starts_with("Logic puzzle\n")
 
 test "a title can have a colon in it" {
-  expect of(App("Title: Elm Row: Part 2\n{samples.finished}")) is some(text)
-    and text.starts_with("Elm Row: Part 2\n")
+  expect text_of("Title: Elm Row: Part 2\n{samples.finished}").starts_with("Elm Row: Part 2\n")
 }
 
 test "a handout has the clues without the comments, then the hints and the answer" {
-  expect of(App("Title: Elm Row\n# Too easy?\n{samples.finished}")) == """
+  expect text_of("Title: Elm Row\n# Too easy?\n{samples.finished}") == """
     Elm Row
 
     Four people live in a row of houses, which are listed from left to right.
@@ -109,7 +110,7 @@ test "someone with only the handout can follow its hints to its answer" (
   count_word = if size == 4 { "Four" } else { "Five" }
   by_line = model.finished(row, ideas.first_items(12), seed)
   lines = english.write_out(row, by_line, seed)
-  text = of(App(lines.join("\n"))) else panic("it isn't finished")
+  Handout { text, left_out_count } = of(App(lines.join("\n"))) else panic("it isn't finished")
   [_, opening, lists, clue_part, hint_part, answer_part] =
     text.split_text("\n\n").list() else panic("a section is missing")
   is_hidden = row.order is :hidden
@@ -121,6 +122,7 @@ test "someone with only the handout can follow its hints to its answer" (
   kept = model.exported(row, by_line)
   sentences = lines[if is_hidden { 5 } else { 4 }..]
   expect unnumbered(clue_part.lines()[1..]) == deduce.lines_of(kept).map(line => sentences[line])
+  expect left_out_count == by_line.count(line => line is not none) - clue_part.lines()[1..].size
 
   hint_lines = hint_part.trim_suffix("\nThe rest follows by elimination.").lines()[1..]
   given = follow_hints(row, kept.filter(line => line is not none), unnumbered(hint_lines))
@@ -137,7 +139,7 @@ test "someone with only the handout can follow its hints to its answer" (
 }
 
 test "the example of five is exported with all twelve of its hints" {
-  text = of(App(samples.harbor())) else panic("it isn't finished")
+  text = text_of(samples.harbor())
   expect text.starts_with("Harbor Lane\n\nFive people live in a row")
   expect text.lines()[4..6] == [
     "at any distance, unless a clue says \"directly\".",
@@ -169,8 +171,6 @@ test "the example of five is exported with all twelve of its hints" {
     """
 }
 
-fn text_of(source: Str) -> Text { of(App(source)) else panic("it isn't finished") }
-
 fn clues_in(text: Str) -> List<Text> {
   section = text.cut_text("\nCLUES\n").1 else panic("it has no clues")
   unnumbered(section.cut_text("\n\n").0.lines())
@@ -196,7 +196,7 @@ test "the hints cite clues by their numbers in the export" {
 }
 
 test "a dimmed clue is left out with a hidden order too" {
-  text = text_of(samples.zebra().replace("Kofi lives", "Lena lives at one end.\nKofi lives"))
+  text = text_of(samples.zebra_with_spare())
   expect text == text_of(samples.zebra()) and clues_in(text).size == 12
 }
 

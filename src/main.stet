@@ -8,7 +8,7 @@ import terminal
 import extra/term_ui as ui
 import ./app { App }
 import ./exporter { Exporter, Refusal }
-import ./handout
+import ./handout { Handout }
 import ./storage { ChangedElsewhere, Saved }
 import ./view
 
@@ -84,7 +84,7 @@ fn autosave(path: Path, edit state: State) {
 fn export_key(path: Path, export_path: Path, edit state: State) {
   // Nothing is exported but the handout of the text as it stands.
   claim before Exporter.write(_, puzzle, to, text, _) {
-    handout.of(old state.app) == text and puzzle == path and to == export_path
+    handout.of(old state.app)?.text == text and puzzle == path and to == export_path
   }
 
   // Other text is only replaced at a key press, while the screen is offering that.
@@ -95,14 +95,14 @@ fn export_key(path: Path, export_path: Path, edit state: State) {
   claim never uses files except [Exporter.write]
 
   if not ui.is_pressed(:char('e'), mods: :ctrl, help: "export") { return }
-  text = handout.of(state.app) else {
+  Handout { text, left_out_count } = handout.of(state.app) else {
     state.app.notice = "Only a finished puzzle can be exported."
     return
   }
 
   state.app.notice = {
     state.exporter.write(path, export_path, text, replaces: state.app.notice == other_text_notice)
-    "Exported to {export_path.display()}"
+    exported_notice(export_path, left_out_count)
   } catch e {
     match e {
       Refusal(:own_file) => "Not exported: {export_path.display()} is the puzzle's own file."
@@ -110,6 +110,12 @@ fn export_key(path: Path, export_path: Path, edit state: State) {
       io.Error(problem) => "Not exported: {problem}"
     }
   }
+}
+
+fn exported_notice(export_path: Path, left_out_count: Size) -> Text {
+  notice = "Exported to {export_path.display()}"
+  if left_out_count == 0 { return notice }
+  "{notice}, leaving out {left_out_count.with_noun("clue", "clues")}"
 }
 
 // The offer to replace an export only stands until the next key or paste, wherever that goes.

@@ -382,7 +382,7 @@ test "Ctrl-E exports a puzzle beside its file, once it's finished" with scenario
     expect read_file("elm.export.txt") is none
 
     press(process, "{samples.clues.replace("\n", "\r")}{export_now}", "Exported to elm.export.txt")
-    expect read_file("elm.export.txt") == handout.of(App(samples.finished))
+    expect read_file("elm.export.txt") == handout.of(App(samples.finished))?.text
 
     main_host().edit_disk(disk => disk.free_bytes = 0)
     press(process, export_now, "Not exported")
@@ -457,6 +457,61 @@ test "what was added to an export by hand is only replaced by a second Ctrl-E" w
   })
 }
 
+test "the notice counts the clues that were left out, and the puzzle keeps them" with scenarios {
+  (text, plain, ending) = each(
+    (samples.harbor(), samples.harbor(), ""),
+    (samples.harbor_with_spares(), samples.harbor(), ", leaving out 2 clues"),
+    (samples.zebra_with_spare(), samples.zebra(), ", leaving out 1 clue"),
+    // Two are dimmed here, but one of them has to stay.
+    ("{samples.harbor()}Ada lives in the middle house.", samples.harbor(), ", leaving out 1 clue"),
+  )
+  with_puzzle(text, () => {
+    process = open_puzzle()
+    expect note_after(process, export_now) == "{exported}{ending}"
+    expect read_file("elm.export.txt") == handout.of(App(plain))?.text
+    expect note_after(process, save_now) == "Saved." and read_file("elm.txt") == text
+  })
+}
+
+const spare = "Dara is not the pilot."
+
+test "a new dimmed clue stays in the text, and leaves an earlier run's export the same"
+    with scenarios {
+  with_puzzle(samples.harbor(), () => {
+    first = open_puzzle()
+    expect note_after(first, export_now) == exported
+    close(first)
+    plain = read_file("elm.export.txt")
+
+    second = open_puzzle()
+    press(second, spare, "17 ~ {spare}")
+    expect note_after(second, export_now) == "{exported}, leaving out 1 clue"
+    expect screen(second).contains("17 ~ {spare}") and screen(second).count("~") == 1
+    close(second)
+    expect read_file("elm.export.txt") == plain
+    expect read_file("elm.txt") == "{samples.harbor()}{spare}"
+  })
+}
+
+test "an export that leaves out clues still asks before it replaces other text" with scenarios {
+  with_puzzle(samples.harbor_with_spares(), () => {
+    write_file("elm.export.txt", "theirs")
+    process = open_puzzle()
+    expect note_after(process, export_now) == has_other_text
+    expect read_file("elm.export.txt") == "theirs"
+    expect note_after(process, export_now) == "{exported}, leaving out 2 clues"
+  })
+}
+
+test "a puzzle that's too weak isn't exported, though it has a dimmed clue" with scenarios {
+  with_puzzle(samples.harbor().replace("Bram lives next to Ada.", spare), () => {
+    process = open_puzzle()
+    expect screen(process).contains("Too weak") and screen(process).contains("16 ~ {spare}")
+    expect note_after(process, export_now) == "Only a finished puzzle can be exported."
+    expect read_file("elm.export.txt") is none
+  })
+}
+
 fn titled(title: Str) -> Text { "Title: {title}\n{samples.finished}" }
 
 test "one Ctrl-E in elm.2 leaves the export of elm.1" with scenarios {
@@ -468,11 +523,11 @@ test "one Ctrl-E in elm.2 leaves the export of elm.1" with scenarios {
       for (file, note) in [("elm.1", exported), ("elm.2", has_other_text)] {
         process = open_puzzle(file)
         expect note_after(process, export_now) == note
-        expect read_file("elm.export.txt") == handout.of(App(titled("One")))
+        expect read_file("elm.export.txt") == handout.of(App(titled("One")))?.text
         close(process)
       }
 
-      expect read_file("elm.export.txt") == handout.of(App(titled("One")))
+      expect read_file("elm.export.txt") == handout.of(App(titled("One")))?.text
     },
   )
 }
@@ -495,7 +550,7 @@ type Move = exports | retitles | moves | other_adds | other_restores | other_rem
 test "whatever happens, an export replaces other text only when it's asked twice" (
   moves: List<(Move, Bool)>,
 ) with scenarios {
-  handouts = ["A", "AB"].map(title => handout.of(App(titled(title))))
+  handouts = ["A", "AB"].map(title => handout.of(App(titled(title)))?.text)
   with_puzzle(titled("A"), () => {
     var process = open_puzzle(), version = 0, is_told = false
     var held: Text? = none, ours: Text? = none
@@ -596,7 +651,7 @@ test "of two puzzles that are exported to one name at once, only one is written"
       notes = copies.map(process => note_after(process, ""))
       expect notes.sorted() == [exported, has_other_text]
       expect read_file("elm.export.txt")
-        == handout.of(App(titled(if notes[0] == exported { "One" } else { "Two" })))
+        == handout.of(App(titled(if notes[0] == exported { "One" } else { "Two" })))?.text
     },
   )
 }

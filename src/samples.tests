@@ -41,6 +41,10 @@ const zebra_bytes: [u8] = embed "../examples/zebra.txt"
 // A finished puzzle of five, whose order is hidden.
 pub fn zebra() -> Text { zebra_bytes.utf8_lossy() }
 
+pub fn zebra_with_spare() -> Text {
+  zebra().replace("Kofi lives", "Lena lives at one end.\nKofi lives")
+}
+
 // The heading is on line 5, so the first clue after it is on line 6.
 pub const hidden_lists = """
   People: Ann, Bob, Cara, Dev
