@@ -36,10 +36,27 @@ pub spec fn adds_nothing(row: Row, clues: [Clue?], line: Int) -> Bool {
   }
 }
 
+spec fn has_same_answers(row: Row, clues: [Clue?], others: [Clue?]) -> Bool {
+  every arrangement: Arrangement {
+    is_answer(row, clues, arrangement) == is_answer(row, others, arrangement)
+  }
+}
+
 // `some_clues` is `clues` with some lines blanked out.
 pub spec fn is_part_of(some_clues: [Clue?], clues: [Clue?]) -> Bool {
   some_clues.size == clues.size
     and every line in 0..clues.size { some_clues[line] is none or some_clues[line] == clues[line] }
+}
+
+// `kept` is `clues` with some lines blanked out, each of which adds nothing to the rest of `clues`.
+pub spec fn only_lacks_spares(row: Row, kept: [Clue?], clues: [Clue?]) -> Bool {
+  is_part_of(kept, clues)
+    and every line in 0..clues.size { kept[line] == clues[line] or adds_nothing(row, clues, line) }
+}
+
+// Removing any one of the clues changes the answers.
+pub spec fn needs_all(row: Row, clues: [Clue?]) -> Bool {
+  every line in 0..clues.size { clues[line] is none or not adds_nothing(row, clues, line) }
 }
 
 pub fn answers(row: Row, clues: [Clue?]) -> Answers {
@@ -127,6 +144,10 @@ pub fn is_redundant(row: Row, clues: [Clue?], line: Size) -> Bool {
 // Blanks out the redundant clues. They may only be redundant because of each other, so they go one
 // at a time, keeping earlier ones where there's a choice.
 pub fn without_spares(row: Row, clues: [Clue?]) -> List<Clue?> {
+  claim terminates
+  claim has_same_answers(row, result, clues)
+  claim only_lacks_spares(row, result, clues) and needs_all(row, result)
+
   var kept = copy clues
   for line in reverse 0..clues.size {
     if is_redundant(row, kept, line) { kept[line] = none }

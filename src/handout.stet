@@ -19,6 +19,21 @@ pub fn of(state: App) -> Handout? {
     deduce.is_only_answer(names.row, state.review.draft.clues(), answer)
   }
 
+  // Solvers get enough clues to find that answer, and no more. The hints come from just those.
+  claim before clue_list(_, printed) {
+    state.review.draft.cast is some(names)
+      and state.review.verdict is :finished(answer)
+      and deduce.is_only_answer(names.row, printed, answer)
+      and deduce.needs_all(names.row, printed)
+      and hints.suggest(_, printed, _) returned _
+  }
+
+  // Each is the designer's own, and she only loses clues that add nothing, which are dimmed.
+  claim before clue_list(_, printed) {
+    state.review.draft.cast is some(names)
+      and deduce.only_lacks_spares(names.row, printed, state.review.draft.clues())
+  }
+
   :finished(answer) = state.review.verdict else return none
   names = state.review.draft.cast else panic("a finished puzzle has its lists")
   text = state.editor.text()
@@ -31,7 +46,7 @@ pub fn of(state: App) -> Handout? {
   sections: List<Text> = [
     title(state.review.draft, sources),
     introduction(names),
-    "CLUES\n{numbered_list(clue_lines.map(line => copy unicode.trim(sources[line])))}",
+    "CLUES\n{clue_list(sources, clues)}",
     "HINTS\n{hint_list(names, steps, clue_lines, answer)}",
     "ANSWER\n{answer_table(names, answer)}",
   ]
@@ -75,6 +90,10 @@ fn numbered_list(items: [Text]) -> Text {
   var lines = List<Text>()
   for at, item in items { lines.push("{"{at + 1}".pad_start(2)}. {item}") }
   lines.join("\n")
+}
+
+fn clue_list(sources: [Str], clues: [Clue?]) -> Text {
+  numbered_list(deduce.lines_of(clues).map(line => copy unicode.trim(sources[line])))
 }
 
 fn hint_list(names: Cast, steps: [Hint], clue_lines: [Size], answer: Arrangement) -> Text {
