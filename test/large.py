@@ -84,7 +84,15 @@ play("finished", clues, [
     ("\rAda owns the cat", "Conflict"),
 ])
 with open("finished.export.txt") as file:
-    assert [line.split() for line in file.read().splitlines()[-5:]] == ANSWER
+    export = file.read()
+assert [line.split() for line in export.splitlines()[-5:]] == ANSWER
+
+# These clues are dimmed because of each other. The few that were exported make a finished puzzle.
+kept = [line.split(". ", 1)[1] for line in export.split("\n\n")[3].splitlines()[1:]]
+assert len(kept) < 50 and set(kept) <= set(clues)
+play("kept", kept, [("", "Finished"), ("\x05", "Exported")])
+with open("kept.export.txt") as file:
+    assert file.read() == export
 
 # Nothing is wrong with these until the jobs are tried, after people and pets that have fewer places.
 weak = ["Ada lives left of Bram.", "The cat owner lives left of the dog owner.", "Cleo lives left of the owl owner."]
