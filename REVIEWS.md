@@ -130,3 +130,73 @@ README.md, NOTES.md or the ticket allows each of these, but they could hurt.
     The fish owner is not Ada.
     Ada does not live in the first house.
     Cleo does not live in the first house.
+
+## 2027-01-09, a second review, of f9adc3c
+I looked where the review above didn't, and found two more bugs. The code hasn't changed since, so
+bugs 1 to 3 are still open.
+
+**Tried, with nothing wrong**
+- 42 editing and unbound keys, the caret among tabs and at a wrap, and names in other scripts and emoji.
+- Pastes of 2 MB, with a pause inside a CR LF, and with control bytes. A puzzle typed in one burst, and
+  keys typed before the screen was up or just before quitting. Ctrl-E and Ctrl-S with the help open.
+- Saves, exports and rescue copies with 18 odd file names and paths, a limit on file size, and a folder
+  renamed while open. A pipe, a device or a folder as FILE, and redirected input and output.
+- The time to solve 24,000 made-up puzzles of five with 8 to 35 clues, many with false clues among them,
+  and to export 371 hidden ones of "neither … nor" clues. None hung, but see the owner's list.
+
+### Bug 4. A job after "or" or "nor" is taken for a person of that name, and the puzzle is wrongly finished
+    People: Baker, Cook, Mason, Smith
+    Houses: red, green, blue, white
+    Pets: cat, dog, fish, parrot
+    Jobs: baker, cook, mason, smith
+    Baker lives in the red house.
+    Cook lives in the green house.
+    Mason lives in the blue house.
+    Baker owns the cat.
+    Cook owns the dog.
+    Mason owns the fish.
+    Mason is the baker.
+    Cook is the smith.
+    Baker is the mason or cook.
+
+**Right:** Too weak, as it is with "the mason or the cook", since Baker can have either job. Or else the
+last line is marked, as it is if Cook is renamed Cara, since NOTES.md says that a sentence that a shared
+name could make mean two things is unrecognized. People who are named for jobs are common in these
+puzzles, and "the first or second house" and "the cat or dog" do work without a second "the".
+
+**Seen:** "Finished", with no mark. The line is taken to say that Baker is the mason or is Cook the
+person. The export has it as clue 9, and hint 3 is "From clue 9: Baker is the mason." So solvers get a
+puzzle with two answers and a hint that doesn't follow, against rules 1 and 6.
+
+It can hide a conflict too. Replace the last line with "Baker is the cook." and "The cat owner is neither
+the smith nor cook." That's Finished, with the second line dimmed. With "nor the cook", it's a conflict.
+Unlike bug 1, this involves no house.
+
+### Bug 5. The grid heads one house's column with another house's name
+Open harbor.txt at 80 by 24, with `Houses: 101, 102, 102A, 102B, 103`.
+
+**Right:** five headings that can be told apart, none of them another house's name. README.md says that a
+cut name is numbered so as not to look like another. Ada lives in 102A, and Dara in 103.
+
+**Seen:** the headings are 101, 102, 103, 104 and 103, with no sign that any was cut. Ada and Dara each
+have a ● under "103", and Cleo under "104", which isn't a house. Tab doesn't change that. The answer
+below the grid is right, but there's none while the puzzle has a conflict.
+
+### For the owner to decide
+README.md or NOTES.md allows each of these, but they could hurt.
+- **A cut name's number looks like part of the name.** Give harbor.txt the houses `Apartment 5` down to
+  `Apartment 1`. At 80 by 24, the grid heads them Ap1 to Ap5, the reverse of their names. With a hidden
+  order the answer does it too, and shows Bram in "Apartmen…2" when he's in Apartment 4.
+- **A Ctrl-S out of habit can overwrite another program's change, with no slow export.** Open a puzzle,
+  change its file from elsewhere, type a character, and press Ctrl-S about 0.15 s later. In 6 tries of
+  30 the other change was gone, with no copy. The warning can only have been up for that 0.15 s.
+- **A rescue copy can go unnoticed.** Close the terminal while the warning about another program's
+  change is up. The text goes to FILE.unsaved-1, but opening FILE again says nothing of it. The copy of
+  a private file (mode 600) can also be read by everyone (644).
+- **A remark at the end of a list is exported.** In the README's Elm Row, end the Jobs line with
+  `vet # spoiler: Ann`. It's Finished with no mark, and the solvers' list of jobs has the remark.
+- **With houses `#1` to `#4`, a mistyped clue is a comment.** "#5 is next to Ann." gets no mark, and the
+  puzzle stays Finished.
+- **"Neither … nor" is slow with a hidden order.** Of the made-up puzzles, 31 took over a second to solve,
+  and the slowest, with 27 such clues, took 2.6 s. README.md's slowest with 25 clues is 0.34 s. Of the
+  371 exports, run four at a time, 112 took over 5 s and the slowest 23 s, which gives bugs 2 and 3 room.
