@@ -1,11 +1,5 @@
 # Notes
 
-## Open questions
-- Which dimmed clues should an export keep, when they can't all go? Two clues that say the same thing
-  are both dimmed, and without both the solvers may get a puzzle with several answers, against
-  rule 6. For now the export keeps as many as it needs, favoring the earlier ones, and the notice
-  only counts those that were left out. It could instead refuse, and have me choose.
-
 ## Rules that must always hold
 1. My puzzle is called finished only when exactly one arrangement of the names that I listed fits
    every clue. With a hidden order, where the houses stand is part of the arrangement.
