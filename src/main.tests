@@ -512,6 +512,13 @@ test "a puzzle that's too weak isn't exported, though it has a dimmed clue" with
   })
 }
 
+test "a puzzle isn't exported while a clue could be about a person or a house" with scenarios {
+  with_puzzle("{samples.green}Green is next to the baker.", () => {
+    expect note_after(open_puzzle(), export_now) == "Only a finished puzzle can be exported."
+    expect read_file("elm.export.txt") is none
+  })
+}
+
 fn titled(title: Str) -> Text { "Title: {title}\n{samples.finished}" }
 
 test "one Ctrl-E in elm.2 leaves the export of elm.1" with scenarios {

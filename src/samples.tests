@@ -65,3 +65,20 @@ pub fn hidden_harbor() -> Text {
 
     """
 }
+
+// A person and a house are both called Green. Only the baker and the vet are left to settle.
+pub const green = """
+  People: Ann, Bob, Green, Dev
+  Houses: red, green, blue, white
+  Pets: cat, dog, fish, parrot
+  Jobs: baker, doctor, pilot, vet
+  Ann lives in the red house.
+  Bob lives in the green house.
+  Dev lives in the white house.
+  Ann owns the cat.
+  Bob owns the dog.
+  Dev owns the fish.
+  Bob is the doctor.
+  Green is the pilot.
+
+  """

@@ -614,3 +614,27 @@ test "at 80 by 24, Tab brings every square of a hidden puzzle into view" (
   expect all.size == 10 * row.house_count * row.house_count
   expect Set.of(grid + positions) == Set.of(all)
 }
+
+test "a sentence about where Green is gets marked, if that's a person and a house" {
+  line = each(
+    "Green is next to the baker.",
+    "Green is at one end.",
+    "Green is not next to the vet.",
+    "Green is directly left of the vet.",
+  )
+  shown = screen_after("{samples.green}{line}\n{each("", "Order: hidden")}", up)
+  expect shown.contains("13 ? {line}") and shown.contains("This could mean two things.")
+  expect shown.contains("Too weak")
+}
+
+test "a sentence can say which Green it means, and needn't if there's only one" {
+  (text, baker) = each(
+    ("{samples.green}Green lives next to the baker.", "Dev"),
+    ("{samples.green}The green house is next to the baker.", "Ann"),
+    ("{samples.green.replace("Green", "Cara")}Green is next to the baker.", "Ann"),
+  )
+  shown = screen_after(text, "")
+  expect shown.contains("Finished")
+  expect table_in(shown, "The answer", 4)
+    .any(row => row.starts_with(baker) and row.ends_with("baker"))
+}
