@@ -192,11 +192,12 @@ pub fn English.any_sentence(self, edit rng: Rng) -> (Text, Clue) {
   sentence(pick(edit rng, @phrases(verb.subject)), verb, pick(edit rng, endings))
 }
 
-// Every clue that can be said in just these words. It only tries the parts that appear in them. If
-// the words meant something before there were positions, or houses as subjects, that's all they
-// mean with a listed order.
-pub fn English.meanings(self, words: Str) -> List<Clue> {
-  var found = List<Clue>(), older = List<Clue>()
+// One way in which the patterns make a sentence.
+data Reading { subject: Phrase, verb: Verb, clue: Clue }
+
+// Every way to say just these words. It only tries the parts that appear in them.
+fn English.readings(self, words: Str) -> List<Reading> {
+  var found = List<Reading>()
   for verb in verbs.filter(each => words.contains(each.words)) {
     // There's always one object, since "one end" has to be tried even if no house is named.
     all = @phrases(verb.takes)
@@ -206,20 +207,37 @@ pub fn English.meanings(self, words: Str) -> List<Clue> {
       for first in objects {
         for ending in objects.flat_map(second => @endings(verb, first, second)) {
           (said, clue) = sentence(subject, verb, ending)
-          if said != words { continue }
-          found.push_unique(clue)
-          if verb.subject is :someone
-              and clue.subject < 20
-              and clue.object < 20
-              and clue.alternative < 20 {
-            older.push_unique(clue)
-          }
+          if said == words { found.push(Reading { subject, verb, clue }) }
         }
       }
     }
   }
 
+  found
+}
+
+// Every clue that can be said in just these words. If the words meant something before there were
+// positions, or houses as subjects, that's all they mean with a listed order.
+pub fn English.meanings(self, words: Str) -> List<Clue> {
+  var found = List<Clue>(), older = List<Clue>()
+  for Reading { verb, clue, .. } in @readings(words) {
+    found.push_unique(clue)
+    if verb.subject is :someone and clue.things().all(thing => thing < 20) {
+      older.push_unique(clue)
+    }
+  }
+
   if older.is_empty() or @order is :hidden { found } else { older }
+}
+
+// Whether a reader, who doesn't keep to the patterns, could take the words another way. To her,
+// people can be next to each other or at one end, just as houses can.
+pub fn English.could_mislead(self, words: Str) -> Bool {
+  @readings(words).any(reading => {
+    reading.verb.takes is :someone_or_a_house | :an_end
+      and reading.verb.subject is :a_house
+      and @someone.any(phrase => phrase.words == reading.subject.words)
+  })
 }
 
 // Picks one of the ways to say the clue.

@@ -256,12 +256,13 @@ test "no mark but a period is ignored" {
 
 fn expect_same_reading(reader: Grammar, model: English, words: Str) {
   meanings = model.meanings(words)
+  is_unclear = meanings.size > 1 or model.could_mislead(words)
   found = some(reader.parse(words)) catch problem {
-    expect (problem is :ambiguous) == (meanings.size > 1)
+    expect (problem is :ambiguous) == is_unclear
     none
   }
 
-  expect found == if meanings is [only] { some(only) } else { none }
+  expect found == if meanings is [only] and not is_unclear { some(only) } else { none }
 }
 
 const stray_words: List<Text> = [
@@ -311,5 +312,36 @@ test "whatever the names, a sentence is read just when it has one meaning" (
   (reader, model) = (reader_of(lists, order), English(lists, order))
   for _ in 0..20 {
     expect_same_reading(reader, model, model.any_sentence(edit rng).0)
+  }
+}
+
+// Any two lists can share any of these, which are also the words for positions and the like.
+const shared_names: List<Text> = ["green", "cook", "ann", "last", "the oaks", "cook house", "oaks"]
+
+fn sharing_lists(edit rng: Rng) -> Lists {
+  size = pick(edit rng, [4, 5])
+  List.filled_by(4, _ => rng.sample(shared_names, size))
+}
+
+test "whatever names are shared, a sentence is read just when it can't mislead" (seed: u64) {
+  var rng = random.new(seed)
+  (lists, order) = (sharing_lists(edit rng), each(puzzle.Order.all))
+  (reader, model) = (reader_of(lists, order), English(lists, order))
+  for _ in 0..20 {
+    expect_same_reading(reader, model, model.any_sentence(edit rng).0)
+  }
+}
+
+test "a clue about where a house is can't be taken for one about where someone lives" (seed: u64) {
+  var rng = random.new(seed)
+  (lists, order) = (sharing_lists(edit rng), each(puzzle.Order.all))
+  (reader, model) = (reader_of(lists, order), English(lists, order))
+  for verb in english.verbs.filter(
+    each => each.subject is :a_house and each.takes is not :a_house
+  ) {
+    subject = pick(edit rng, model.phrases(:a_house)).words
+    object = if verb.takes is :an_end { "one end" } else { "the {lists[2][0]} owner" }
+    _ = reader.parse("{subject} {verb.words} {object}") catch _ { continue }
+    expect reader.parse("{subject} lives at one end") fails SentenceProblem.unknown_subject
   }
 }
