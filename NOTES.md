@@ -20,6 +20,8 @@
 11. Exporting never changes my text.
 12. A clue that isn't dimmed is always in the export, and a puzzle with nothing dimmed is exported
     whole.
+13. A sentence that a shared name could make mean two things is marked, and keeps my puzzle from
+    being called finished.
 
 ## Other rules
 - What's "known by the caret's line" is what follows from the clues on that line and above it. The
@@ -36,13 +38,12 @@
   and middle are unrecognized.
 - With a listed order, a house named first, the first or first house takes that word from the
   position, in every clue. A sentence that can be read with no position and no house as its subject
-  is read that way.
+  is read that way, unless README.md's table of shared names has it marked.
 - With a hidden order, a Houses list is marked if it has such a name, even fifth or middle in a
   puzzle of four. Names such as 1, 1st and first aid are allowed.
 - Notes and hints word a position as a clue, using first to fifth, and only with a hidden order.
 - Case, spacing and periods don't matter in a clue, and no other word or mark is ignored.
-- A name may be several words, but has no comma. Names in one list must differ, and two lists may
-  share one. A sentence that could then mean two things is unrecognized.
+- A name may be several words, but has no comma. Names in one list must differ.
 - In a list, "and" is only a word between spaces or commas, so rock-and-roll is one name. A lowercase
   "and" at the start of an earlier name is dropped.
 - A name that has its own article, such as The Oaks or a cat, needs no other in a clue or a hint.

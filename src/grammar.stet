@@ -2,7 +2,8 @@
 // objects.
 //
 // A name can be any words, even "or" and "is", so every way to split a sentence is tried, and it's
-// a clue only if they give exactly one meaning.
+// a clue only if they give exactly one meaning. Solvers don't know the patterns, so a sentence is
+// also refused where a shared name would give it another meaning in everyday English.
 import ./cast { Cast, key }
 import ./puzzle { Clue, HouseCount, Kind, Place, Relation, Row, Thing }
 
@@ -190,6 +191,10 @@ pub fn Grammar.parse(self, sentence: Str) -> Clue {
       for subject in @named(before, verb.subject) {
         problem = :unknown_object
         for clue in @readings(subject, verb, after) {
+          if @fits_row(clue) and @could_be_about_someone(before, verb) {
+            fail SentenceProblem.ambiguous
+          }
+
           readings.push_unique(clue)
           if verb.subject is :someone
               and not clue.things().any(thing => puzzle.kind_of(thing) is :position) {
@@ -205,9 +210,20 @@ pub fn Grammar.parse(self, sentence: Str) -> Clue {
   if @row.order is :listed and not plain.is_empty() { readings = plain }
 
   if not readings.is_empty() { problem = :no_such_position }
-  readings.retain(clue => clue.things().all(thing => puzzle.index_of(thing) < @row.house_count))
+  readings.retain(clue => @fits_row(clue))
   if readings.size > 1 { fail SentenceProblem.ambiguous }
   readings.first() else fail problem
+}
+
+fn Grammar.fits_row(self, clue: Clue) -> Bool {
+  clue.things().all(thing => puzzle.index_of(thing) < @row.house_count)
+}
+
+// In the patterns only a house is next to someone, or at one end, but in English people are too.
+fn Grammar.could_be_about_someone(self, subject: Str, verb: Verb) -> Bool {
+  verb.subject is :house
+    and verb.role is :neighbor | :end
+    and not @named(subject, :someone).is_empty()
 }
 
 // Returns each clue that the words after the verb could make.
