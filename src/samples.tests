@@ -82,3 +82,20 @@ pub const green = """
   Green is the pilot.
 
   """
+
+// Each person shares a name with a job. Baker is the cook or the mason.
+pub const cook = """
+  People: Baker, Cook, Mason, Smith
+  Houses: red, green, blue, white
+  Pets: cat, dog, fish, parrot
+  Jobs: baker, cook, mason, smith
+  Baker lives in the red house.
+  Cook lives in the green house.
+  Mason lives in the blue house.
+  Baker owns the cat.
+  Cook owns the dog.
+  Mason owns the fish.
+  Mason is the baker.
+  Cook is the smith.
+
+  """

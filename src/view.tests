@@ -638,3 +638,29 @@ test "a sentence can say which Green it means, and needn't if there's only one" 
   expect table_in(shown, "The answer", 4)
     .any(row => row.starts_with(baker) and row.ends_with("baker"))
 }
+
+test "a second choice is marked if it could be a person, or a job that shares the first's article" {
+  (lines, marked, verdict) = each(
+    ("Baker is the mason or cook.", "13 ? Baker", "Too weak"),
+    ("Baker is a mason or cook.", "13 ? Baker", "Too weak"),
+    ("The cook lives next to the smith or baker.", "13 ? The cook", "Too weak"),
+    (
+      "Baker is the cook.\nThe cat owner is neither the smith nor cook.",
+      "14 ? The cat",
+      "Not finished",
+    ),
+  )
+  shown = screen_after("{samples.cook}{lines}", "")
+  expect shown.contains(marked) and shown.contains("This could mean two things.")
+  expect shown.contains(verdict)
+}
+
+test "other choices are read, though people are named for jobs" {
+  line = each("Baker is the mason or the cook.", "Baker owns the cat or dog.")
+  weak = screen_after("{samples.cook}{line}", "")
+  expect weak.contains("13 ~ {line}") and weak.contains("Too weak")
+
+  finished = screen_after("{samples.cook}The cook is Baker or Mason.", "")
+  expect finished.contains("Finished")
+  expect table_in(finished, "The answer", 4)[0].words().list() == ["Baker", "red", "cat", "cook"]
+}
