@@ -29,7 +29,14 @@ pub data Verb {
 pub type Takes = someone | a_pet | a_house | someone_or_a_house | an_end
 
 // What follows a verb.
-pub data Ending { words: Text, object: Thing, alternative: Thing, is_neither: Bool = false }
+pub data Ending {
+  words: Text,
+  object: Thing,
+  alternative: Thing,
+  // The words on each side of an "or" or a "nor".
+  choices: (Text, Text)? = none,
+  is_neither: Bool = false,
+}
 
 pub const verbs: List<Verb> = all_verbs()
 
@@ -149,13 +156,14 @@ pub fn English.phrases(self, takes: Takes) -> List<Phrase> {
 // Every ending that the verb can have with these one or two objects, or with none.
 pub fn English.endings(self, verb: Verb, first: Phrase, second: Phrase) -> List<Ending> {
   (a, b, object, alternative) = (first.words, second.words, first.thing, second.thing)
+  choices = some((copy a, copy b))
   var all: List<Ending> = [
     Ending { words: a, object, alternative: object },
-    Ending { words: "{a} or {b}", object, alternative },
-    Ending { words: "either {a} or {b}", object, alternative },
+    Ending { words: "{a} or {b}", object, alternative, choices },
+    Ending { words: "either {a} or {b}", object, alternative, choices },
   ]
   if not verb.is_denied {
-    all.push(Ending { words: "neither {a} nor {b}", object, alternative, is_neither: true })
+    all.push(Ending { words: "neither {a} nor {b}", object, alternative, choices, is_neither: true })
   }
 
   if verb.takes is :an_end { all.clear() }
@@ -193,7 +201,7 @@ pub fn English.any_sentence(self, edit rng: Rng) -> (Text, Clue) {
 }
 
 // One way in which the patterns make a sentence.
-data Reading { subject: Phrase, verb: Verb, clue: Clue }
+data Reading { subject: Phrase, verb: Verb, ending: Ending, clue: Clue }
 
 // Every way to say just these words. It only tries the parts that appear in them.
 fn English.readings(self, words: Str) -> List<Reading> {
@@ -207,7 +215,7 @@ fn English.readings(self, words: Str) -> List<Reading> {
       for first in objects {
         for ending in objects.flat_map(second => @endings(verb, first, second)) {
           (said, clue) = sentence(subject, verb, ending)
-          if said == words { found.push(Reading { subject, verb, clue }) }
+          if said == words { found.push(Reading { subject, verb, ending, clue }) }
         }
       }
     }
@@ -231,13 +239,27 @@ pub fn English.meanings(self, words: Str) -> List<Clue> {
 }
 
 // Whether a reader, who doesn't keep to the patterns, could take the words another way. To her,
-// people can be next to each other or at one end, just as houses can.
+// people can be next to each other or at one end, just as houses can, and one article can serve two
+// jobs.
 pub fn English.could_mislead(self, words: Str) -> Bool {
-  @readings(words).any(reading => {
-    reading.verb.takes is :someone_or_a_house | :an_end
-      and reading.verb.subject is :a_house
-      and @someone.any(phrase => phrase.words == reading.subject.words)
-  })
+  for Reading { subject, verb, ending, .. } in @readings(words) {
+    if verb.subject is :a_house
+        and verb.takes is :someone_or_a_house | :an_end
+        and @someone.any(phrase => phrase.words == subject.words) {
+      return true
+    }
+
+    if ending.choices is some((first, second))
+        and first.cut(' ') is ("the" | "a" | "an", some(_))
+        and @someone.any(phrase => phrase.thing < 5 and phrase.words == second)
+        and @someone.any(phrase => {
+          15 <= phrase.thing < 20 and phrase.words.cut(' ') is ("the" | "a" | "an", some(job)) and job == second
+        }) {
+      return true
+    }
+  }
+
+  false
 }
 
 // Picks one of the ways to say the clue.

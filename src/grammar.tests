@@ -345,3 +345,23 @@ test "a clue about where a house is can't be taken for one about where someone l
     expect reader.parse("{subject} lives at one end") fails SentenceProblem.unknown_subject
   }
 }
+
+test "a person who's the second choice can't be taken for a job that shares the first's article" (
+  seed: u64,
+) {
+  var rng = random.new(seed)
+  (lists, order) = (sharing_lists(edit rng), each(puzzle.Order.all))
+  reader = reader_of(lists, order)
+  for verb in english.verbs.filter(
+    each => each.subject is :someone and each.takes is :someone | :someone_or_a_house
+  ) {
+    article = pick(edit rng, ["the", "a", "an"])
+    (opening, joiner) = pick(edit rng, [("", "or"), ("either ", "or"), ("neither ", "nor")])
+    start =
+      "the {lists[2][0]} owner {verb.words} {opening}{article} {pick(edit rng, lists[3])} {joiner}"
+    person = pick(edit rng, lists[0])
+    _ = reader.parse("{start} {person}") catch _ { continue }
+    long = reader.parse("{start} {article} {person}") catch _ { continue }
+    expect puzzle.kind_of(long.alternative) is not :job
+  }
+}
