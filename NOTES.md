@@ -1,5 +1,10 @@
 # Notes
 
+## Open questions
+- Should "Ann lives next to the baker or pilot" be marked if pilot is a job and a house, but nobody's
+  name? It's read as the house, since only a person and a job were asked for, and other sentences
+  were to be read as before. But a solver could take it for the job, against rule 13.
+
 ## Rules that must always hold
 1. My puzzle is called finished only when exactly one arrangement of the names that I listed fits
    every clue. With a hidden order, where the houses stand is part of the arrangement.
@@ -47,6 +52,7 @@
 - In a list, "and" is only a word between spaces or commas, so rock-and-roll is one name. A lowercase
   "and" at the start of an earlier name is dropped.
 - A name that has its own article, such as The Oaks or a cat, needs no other in a clue or a hint.
+- A person called Cook shares a name with a job that's listed as "the cook" or "a cook".
 - A line that starts with a listed name is never a comment, even if the name is #1.
 - Each heading may appear once, anywhere in the text. No clue is read until all four lists are right.
 - "Or" means at least one of the two, and a denied "or" means neither. Every export says so.

@@ -163,7 +163,13 @@ pub fn English.endings(self, verb: Verb, first: Phrase, second: Phrase) -> List<
     Ending { words: "either {a} or {b}", object, alternative, choices },
   ]
   if not verb.is_denied {
-    all.push(Ending { words: "neither {a} nor {b}", object, alternative, choices, is_neither: true })
+    all.push(Ending {
+      words: "neither {a} nor {b}",
+      object,
+      alternative,
+      choices,
+      is_neither: true,
+    })
   }
 
   if verb.takes is :an_end { all.clear() }
@@ -253,7 +259,9 @@ pub fn English.could_mislead(self, words: Str) -> Bool {
         and first.cut(' ') is ("the" | "a" | "an", some(_))
         and @someone.any(phrase => phrase.thing < 5 and phrase.words == second)
         and @someone.any(phrase => {
-          15 <= phrase.thing < 20 and phrase.words.cut(' ') is ("the" | "a" | "an", some(job)) and job == second
+          15 <= phrase.thing < 20
+            and phrase.words.cut(' ') is ("the" | "a" | "an", some(job))
+            and job == second
         }) {
       return true
     }

@@ -129,13 +129,14 @@ fn house_phrases(name: Str) -> List<Text> {
   [name, "the {name}", "{name} house", "the {name} house"]
 }
 
+fn with_articles(name: Str) -> List<Text> { ["the {name}", "a {name}", "an {name}"] }
+
 fn Grammar.learn(edit self, thing: Thing, name: Str) {
-  with_articles: List<Text> = ["the {name}", "a {name}", "an {name}"]
   match puzzle.kind_of(thing) {
     :person => @add(thing, :someone, [name])
-    :job if cast.has_article(name) => @add(thing, :someone, with_articles + [name])
-    :job => @add(thing, :someone, with_articles)
-    :pet => for pet in with_articles + [name] {
+    :job if cast.has_article(name) => @add(thing, :someone, with_articles(name) + [name])
+    :job => @add(thing, :someone, with_articles(name))
+    :pet => for pet in with_articles(name) + [name] {
       @add(thing, :pet, [pet])
       @add(thing, :someone, ["{pet} owner", "the owner of {pet}", "the person who owns {pet}"])
     }
@@ -260,11 +261,23 @@ fn Grammar.pairs(self, words: Str, joiner: Str, role: Role) -> List<(Thing, Thin
   var pairs = List<(Thing, Thing)>()
   for (before, after) in splits(words, joiner) {
     for first in @named(before, role) {
-      for second in @named(after, role) { pairs.push((first, second)) }
+      for second in @named(after, role) {
+        if cast.has_article(before) and @is_person_and_job(after) { fail SentenceProblem.ambiguous }
+        pairs.push((first, second))
+      }
     }
   }
 
   pairs
+}
+
+// In the patterns each job needs an article, but in English "the mason or cook" is two jobs.
+fn Grammar.is_person_and_job(self, name: Str) -> Bool {
+  @can_name(name, :person) and with_articles(name).any(phrase => @can_name(phrase, :job))
+}
+
+fn Grammar.can_name(self, phrase: Str, kind: Kind) -> Bool {
+  @named(phrase, :someone).any(thing => puzzle.kind_of(thing) == kind)
 }
 
 // Returns what's before and after each place where the separator appears, even places that overlap.
