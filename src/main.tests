@@ -694,3 +694,29 @@ test "saving or exporting between two cuts starts the second afresh" with scenar
     expect read_file("elm.txt") == "two\n{samples.lists}"
   })
 }
+
+test "two presses of Ctrl-E together leave other text, and a later one replaces it" with scenarios {
+  with_puzzle(samples.harbor(), () => {
+    write_file("elm.export.txt", "my handout")
+    process = open_puzzle()
+    expect note_after(process, export_now.repeat(2)) == has_other_text
+    _ = tasks.sleep(1s)
+    expect read_file("elm.export.txt") == "my handout"
+    expect note_after(process, export_now) == exported
+  })
+}
+
+test "a Ctrl-S just after the warning appears leaves the file and the warning" with scenarios {
+  with_puzzle(samples.harbor(), () => {
+    process = open_puzzle()
+    write_file("elm.txt", "theirs")
+    process.type_text("#")
+    while not screen(process).contains(warning) { _ = tasks.sleep(10ms) }
+    _ = tasks.sleep(100ms)
+    process.type_text(save_now)
+    _ = tasks.sleep(1s)
+    expect read_file("elm.txt") == "theirs" and screen(process).contains(warning)
+    expect note_after(process, save_now) == "Saved."
+    expect read_file("elm.txt") == "{samples.harbor()}#"
+  })
+}

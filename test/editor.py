@@ -1,0 +1,73 @@
+"""Runs the built program, $PROGRAM, on a terminal of its own, for the scripts that time their keys."""
+import codecs
+import fcntl
+import os
+import pty
+import re
+import select
+import struct
+import subprocess
+import termios
+import time
+from pathlib import Path
+
+EXPORT, SAVE = "\x05", "\x13"
+OTHER_TEXT = "the export file has other"
+CHANGED = "something else changed the file"
+
+# Exporting this takes about 20 seconds.
+SLOW = Path(__file__).with_name("slow.txt").read_text()
+HARBOR = (Path(__file__).parent.parent / "examples/harbor.txt").read_text()
+
+
+class Editor:
+    """Opens the text as NAME.txt, at 80 by 24. Use it in a `with`."""
+
+    def __init__(self, name, text):
+        self.file, self.export = Path(f"{name}.txt"), Path(f"{name}.export.txt")
+        self.file.write_text(text)
+        self.keyboard, self.terminal = pty.openpty()
+        fcntl.ioctl(self.terminal, termios.TIOCSWINSZ, struct.pack("4H", 24, 80, 0, 0))
+        self.output, self.decoder = "", codecs.getincrementaldecoder("utf-8")()
+
+        # As under a shell, closing the terminal sends SIGHUP.
+        self.program = subprocess.Popen(
+            [os.environ["PROGRAM"], self.file], stdin=self.terminal, stdout=self.terminal,
+            start_new_session=True, preexec_fn=lambda: fcntl.ioctl(0, termios.TIOCSCTTY, 0))
+
+    def __enter__(self):
+        self.wait_for("quit")
+        return self
+
+    def __exit__(self, *_):
+        self.program.kill()
+        self.program.wait()
+
+    def press(self, keys):
+        os.write(self.keyboard, keys.encode())
+
+    def screen(self):
+        while select.select([self.keyboard], [], [], 0)[0]:
+            self.output += self.decoder.decode(os.read(self.keyboard, 65536))
+        cells, row, column = [[" "] * 81 for _ in range(24)], 0, 0
+        for numbers, command, char in re.findall(r"\x1b\[([?\d;]*)(\w)|(.)", self.output):
+            if char:
+                cells[row][min(column, 80)] = char
+                column += 1
+            elif command == "H":
+                row, column = (int(number) - 1 for number in numbers.split(";"))
+            elif command == "K":
+                cells[row][column:] = " " * (81 - column)
+        return "\n".join("".join(line) for line in cells)
+
+    def wait_for(self, text):
+        deadline = time.time() + 200
+        while text not in self.screen():
+            assert time.time() < deadline, f"it didn't show {text!r}, but\n{self.screen()}"
+            time.sleep(0.01)
+
+    def add_line_elsewhere(self):
+        """Changes the puzzle's file as another program would, and returns its new text."""
+        text = self.file.read_text() + "\n# theirs\n"
+        self.file.write_text(text)
+        return text
