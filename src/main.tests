@@ -720,3 +720,63 @@ test "a Ctrl-S just after the warning appears leaves the file and the warning" w
     expect read_file("elm.txt") == "{samples.harbor()}#"
   })
 }
+
+type Act = waits | answers | answers_twice | answers_while_frozen | moves | switches_help
+
+const glance = 70ms
+
+test "whenever keys come, other text is only lost to one that's half a second after its warning" (
+  acts: List<(Act, u8)>,
+) with scenarios {
+  set_time_limit(120s)
+  (file, key, words) =
+    each(("elm.txt", save_now, warning), ("elm.export.txt", export_now, "file has other"))
+  with_puzzle(samples.finished, () => {
+    process = open_puzzle()
+    write_file(file, "theirs")
+    process.type_text("#")
+
+    // The warning has been on the screen for no longer than this.
+    var shown_for = 0s
+    for (act, glances) in acts.first_items(8) {
+      may_overwrite =
+        act is :answers | :answers_twice | :answers_while_frozen and shown_for >= 500ms
+      if act is :answers_while_frozen { main_host().pause(9 * glance) }
+      process.type_text(match act {
+        :waits => Text()
+        :answers | :answers_while_frozen => key
+        :answers_twice => key.repeat(2)
+        :moves => left
+        :switches_help => help_key
+      })
+
+      for _ in 0..(if act is :answers_while_frozen { 10 } else { 1 + glances % 10 }) {
+        _ = tasks.sleep(glance)
+        shown_for = if screen(process).contains(words) { shown_for + glance } else { 0s }
+      }
+
+      if read_file(file) != "theirs" {
+        expect may_overwrite
+        return
+      }
+    }
+  })
+}
+
+test "early presses leave the warning up, and don't put off the time to answer it" with scenarios {
+  (file, key, words) =
+    each(("elm.txt", save_now, warning), ("elm.export.txt", export_now, "file has other"))
+  with_puzzle(samples.finished, () => {
+    process = open_puzzle()
+    write_file(file, "theirs")
+    for _ in 0..17 {
+      process.type_text(key)
+      _ = tasks.sleep(31ms)
+      expect read_file(file) == "theirs" and screen(process).contains(words)
+    }
+
+    // The last of those came 496 ms after the first, and this comes after 527.
+    _ = note_after(process, key)
+    expect read_file(file) != "theirs" and not screen(process).contains(words)
+  })
+}

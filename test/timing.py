@@ -1,0 +1,25 @@
+#!/usr/bin/env python3
+"""Checks what a simulation can't: keys and signals that come while the program is held up."""
+import signal
+import sys
+import termios
+import time
+
+sys.dont_write_bytecode = True
+from editor import CHANGED, HARBOR, SAVE, Editor
+
+# A warning isn't on the screen until the terminal has taken it.
+with Editor("stalled", HARBOR) as editor:
+    theirs = editor.add_line_elsewhere()
+    termios.tcflow(editor.terminal, termios.TCOOFF)
+    editor.press(SAVE)
+    time.sleep(2)
+    editor.press(SAVE)
+    time.sleep(1)
+    termios.tcflow(editor.terminal, termios.TCOON)
+    editor.wait_for(CHANGED)
+    time.sleep(2)
+    assert editor.file.read_text() == theirs
+    editor.press(SAVE)
+    editor.wait_for("Saved.")
+    assert editor.file.read_text() == HARBOR
