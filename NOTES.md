@@ -16,8 +16,9 @@
 6. Only a finished puzzle is exported, with its true answer, and every hint follows from what it
    cites.
 7. What I typed is never lost unless I say so.
-8. An export never destroys text that this run didn't export, unless I've been told and have pressed
-   Ctrl-E again.
+8. An export never destroys text that this run didn't export, and a save never destroys another
+   program's change, unless I pressed Ctrl-E or Ctrl-S when its warning had been on the screen for
+   half a second.
 9. If presses of Ctrl-K in a row cut anything, Ctrl-Y straight afterwards gives back the text that I
    had.
 10. With a hidden order, rearranging my Houses list changes no verdict, mark or known fact, and
@@ -66,7 +67,8 @@
   saved with LF line endings and no byte-order mark. A file that isn't UTF-8 is refused.
 - A save that fails is tried again each second, even if the edit has since been undone, in case the
   failed save reached the file.
-- If something else changes the file, saving stops with a warning, and Ctrl-S then overwrites it.
+- A warning's half second only runs while the editor is waiting for a key, so a press during slow work
+  may have to be repeated. An early press doesn't start it again, but closing the help does.
 - If the last save fails, the text goes to FILE.unsaved-1, or the next free number, or failing that
   is printed. The exit code is then 1. Otherwise it's 0 after Ctrl-Q and 130 after Ctrl-C.
 - An export is refused if a link makes its file the puzzle's own, however often Ctrl-E is pressed.

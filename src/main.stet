@@ -9,6 +9,7 @@ import extra/term_ui as ui
 import ./app { App }
 import ./exporter { Exporter, Refusal }
 import ./handout { Handout }
+import ./keyboard { Keyboard, Warning }
 import ./storage { ChangedElsewhere, Saved }
 import ./view
 
@@ -39,15 +40,17 @@ type State {
   app: App,
   saved: Saved,
   exporter: Exporter = Exporter(),
-  // Whether the screen is saying that something else changed the file.
-  is_contested: Bool = false,
+  // The warning that something else changed the file, while the screen has it.
+  contest: Warning? = none,
+  // The latest offer to replace an export. It only stands while it's the notice.
+  offer: Warning? = none,
 }
 
 // Editing goes on after a save fails, and the save is tried again.
 fn save(path: Path, edit state: State, overwrites: Bool) {
   text = state.app.editor.text()
   state.app.warning.clear()
-  state.is_contested = false
+  contest = state.contest.take()
   (if overwrites {
     state.saved.overwrite(path, text)
   } else {
@@ -57,7 +60,7 @@ fn save(path: Path, edit state: State, overwrites: Bool) {
     match e {
       ChangedElsewhere(_) => {
         state.app.warning = "Not saved: something else changed the file. Ctrl-S overwrites it."
-        state.is_contested = true
+        state.contest = contest else Keyboard.start_warning()
       }
       io.Error(problem) => state.app.warning = "Not saved: {problem}"
     }
@@ -65,10 +68,11 @@ fn save(path: Path, edit state: State, overwrites: Bool) {
 }
 
 fn autosave(path: Path, edit state: State) {
-  // Someone else's change is only overwritten at a key press, after a save was refused for it.
+  // Someone else's change is only overwritten at a key press, after time to read a warning.
   claim before Saved.overwrite(_, _, _) {
     last ui.is_pressed returned true
-      and (old state.is_contested or Saved.keep_up failed ChangedElsewhere)
+      and last Keyboard.is_read returned true
+      and (old state.contest is not none or Saved.keep_up failed ChangedElsewhere)
   }
 
   if ui.every("save", save_interval) { save(path, edit state, overwrites: false) }
@@ -76,7 +80,8 @@ fn autosave(path: Path, edit state: State) {
   // Someone who presses Ctrl-S out of habit hasn't agreed to overwrite anything.
   if ui.is_pressed(:char('s'), mods: :ctrl) {
     state.saved.keep()
-    save(path, edit state, overwrites: state.is_contested)
+    is_agreed = state.contest is some(warning) and Keyboard.is_read(warning)
+    save(path, edit state, overwrites: is_agreed)
     if state.app.warning.is_empty() { state.app.notice = saved_notice }
   }
 }
@@ -87,26 +92,40 @@ fn export_key(path: Path, export_path: Path, edit state: State) {
     handout.of(old state.app)?.text == text and puzzle == path and to == export_path
   }
 
-  // Other text is only replaced at a key press, while the screen is offering that.
+  // Other text is only replaced at a key press, while the screen is offering that, and after time
+  // to read the offer.
   claim before Exporter.write(_, _, _, _, replaces) {
-    last ui.is_pressed returned true and if replaces { old state.app.notice == other_text_notice }
+    last ui.is_pressed returned true
+      and if replaces {
+        old state.app.notice == other_text_notice
+          and old state.offer is some(offer)
+          and Keyboard.is_read(offer) returned true
+      }
   }
 
   claim never uses files except [Exporter.write]
 
   if not ui.is_pressed(:char('e'), mods: :ctrl, help: "export") { return }
+
+  // A press that came too early leaves the offer as it is.
+  replaces = state.app.notice == other_text_notice
+  if replaces and not (state.offer is some(offer) and Keyboard.is_read(offer)) { return }
+
   Handout { text, left_out_count } = handout.of(state.app) else {
     state.app.notice = "Only a finished puzzle can be exported."
     return
   }
 
   state.app.notice = {
-    state.exporter.write(path, export_path, text, replaces: state.app.notice == other_text_notice)
+    state.exporter.write(path, export_path, text, replaces)
     exported_notice(export_path, left_out_count)
   } catch e {
     match e {
       Refusal(:own_file) => "Not exported: {export_path.display()} is the puzzle's own file."
-      Refusal(:other_text) => other_text_notice
+      Refusal(:other_text) => {
+        state.offer = Keyboard.start_warning()
+        other_text_notice
+      }
       io.Error(problem) => "Not exported: {problem}"
     }
   }
@@ -129,16 +148,30 @@ fn withdraw_offer(edit app: App) {
   })
 }
 
+// The help covers the warning, so the time to read that starts again at the key that closes it.
+fn restart_covered_warning(edit state: State) {
+  ui.intercept_keys(_ => {
+    if state.app.shows_help and state.contest is not none {
+      state.contest = Keyboard.start_warning()
+    }
+
+    false
+  })
+}
+
 // Takes over the terminal, runs the view until it ends, and then puts the terminal back.
 fn run_on_screen(path: Path, export_path: Path, edit state: State) -> ui.Ending {
   (ending, received) = terminal.full_screen(time_to_stop, screen => with ScreenIo = screen.io() {
     options = ui.Options { uses_mouse: false }
-    ui.run(edit state, options, (edit draft, edit provider) => with ui.View = edit provider {
-      autosave(path, edit draft)
-      withdraw_offer(edit draft.app)
-      export_key(path, export_path, edit draft)
-      view.show(edit draft.app)
-    })
+    with Keyboard = keyboard.Record(), ScreenIo = keyboard.Watcher {} {
+      ui.run(edit state, options, (edit draft, edit provider) => with ui.View = edit provider {
+        autosave(path, edit draft)
+        restart_covered_warning(edit draft)
+        withdraw_offer(edit draft.app)
+        export_key(path, export_path, edit draft)
+        view.show(edit draft.app)
+      })
+    }
   })
 
   // If a signal stopped the program, it exits by that signal once main has returned.

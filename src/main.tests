@@ -1,5 +1,6 @@
 // These tests run the real main on a simulated machine, where waiting takes no time.
 import file_details
+import sim
 import tasks
 import extra/tui
 import server/scenarios {
@@ -33,6 +34,8 @@ fn press(process: HostProcess, keys: Str, expected: Str) {
   process.type_text(keys)
   expect becomes_true(3s, () => screen(process).contains(expected))
 }
+
+fn read_warning() { _ = tasks.sleep(600ms) }
 
 fn open_puzzle(file: Str = "elm.txt") -> HostProcess {
   process = start_command(file, has_terminal: true)
@@ -159,6 +162,7 @@ test "two copies on one file lose nothing, unless one is told to overwrite" with
     expect not screen(second).contains("Saved.")
     expect read_file("elm.txt") == "{samples.lists}Ann owns the cat"
 
+    read_warning()
     press(second, save_now, "Saved.")
     first.type_text(".{quit}")
     expect first.wait_for_exit(3s) == 1
@@ -276,6 +280,7 @@ test "each change by another program gets its own warning" with scenarios {
       write_file("elm.txt", theirs)
       press(process, "x{save_now}", "something else changed the file")
       expect read_file("elm.txt") == theirs
+      read_warning()
       press(process, save_now, "Saved.")
     }
   })
@@ -327,7 +332,11 @@ test "whatever happens to the file, the screen is truthful and no text is lost" 
         }
         :waits => _ = tasks.sleep(1100ms)
         :saves => {
-          if screen(process).contains(warning) { theirs = none }
+          if screen(process).contains(warning) {
+            read_warning()
+            theirs = none
+          }
+
           process.type_text(save_now)
         }
         :other_replaces => {
@@ -453,6 +462,7 @@ test "what was added to an export by hand is only replaced by a second Ctrl-E" w
       expect read_file("elm.export.txt") == "{plain}Thanks for playing."
     }
 
+    read_warning()
     expect note_after(process, export_now) == exported and read_file("elm.export.txt") == plain
   })
 }
@@ -499,6 +509,7 @@ test "an export that leaves out clues still asks before it replaces other text" 
     process = open_puzzle()
     expect note_after(process, export_now) == has_other_text
     expect read_file("elm.export.txt") == "theirs"
+    read_warning()
     expect note_after(process, export_now) == "{exported}, leaving out 2 clues"
   })
 }
@@ -588,6 +599,7 @@ test "whatever happens, an export replaces other text only when it's asked twice
       }
 
       if then_exports or move is :exports {
+        if is_told { read_warning() }
         is_told = not (is_told or held is none or held == ours or held == handouts[version])
         if not is_told { (held, ours) = (handouts[version], handouts[version]) }
         expect note_after(process, export_now) == if is_told { has_other_text } else { exported }
@@ -634,6 +646,7 @@ test "an export file that's empty, or isn't text, or can't be read, has other te
 
     process = open_puzzle()
     expect note_after(process, export_now) == has_other_text
+    read_warning()
     second = note_after(process, export_now)
     if kind is "folder" | "loop" | "pipe" {
       expect second.starts_with("Not exported: \"elm.export.txt\"")
@@ -764,6 +777,7 @@ test "whenever keys come, other text is only lost to one that's half a second af
 }
 
 test "early presses leave the warning up, and don't put off the time to answer it" with scenarios {
+  sim.set_max_delay(0ms)
   (file, key, words) =
     each(("elm.txt", save_now, warning), ("elm.export.txt", export_now, "file has other"))
   with_puzzle(samples.finished, () => {
@@ -778,5 +792,17 @@ test "early presses leave the warning up, and don't put off the time to answer i
     // The last of those came 496 ms after the first, and this comes after 527.
     _ = note_after(process, key)
     expect read_file(file) != "theirs" and not screen(process).contains(words)
+  })
+}
+
+test "a warning that came up behind the help can be answered once it has been seen" with scenarios {
+  with_puzzle(samples.lists, () => {
+    process = open_puzzle()
+    write_file("elm.txt", "theirs")
+    press(process, "#{help_key}", "Help (Esc")
+    _ = tasks.sleep(3s)
+    press(process, "{help_key}{save_now}", warning)
+    read_warning()
+    expect read_file("elm.txt") == "theirs" and note_after(process, save_now) == "Saved."
   })
 }

@@ -1,12 +1,12 @@
 #!/usr/bin/env python3
 """Checks what a simulation can't: keys and signals that come while the program is held up."""
-import signal
+import os
 import sys
 import termios
 import time
 
 sys.dont_write_bytecode = True
-from editor import CHANGED, HARBOR, SAVE, Editor
+from editor import CHANGED, EXPORT, HARBOR, OTHER_TEXT, SAVE, Editor
 
 # A warning isn't on the screen until the terminal has taken it.
 with Editor("stalled", HARBOR) as editor:
@@ -23,3 +23,12 @@ with Editor("stalled", HARBOR) as editor:
     editor.press(SAVE)
     editor.wait_for("Saved.")
     assert editor.file.read_text() == HARBOR
+
+# Agreeing to replace a pipe, which nobody will ever read, doesn't hang.
+with Editor("pipe", HARBOR) as editor:
+    os.mkfifo(editor.export)
+    editor.press(EXPORT)
+    editor.wait_for(OTHER_TEXT)
+    time.sleep(2)
+    editor.press(EXPORT)
+    editor.wait_for('Not exported: "pipe.export.txt"')

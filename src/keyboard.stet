@@ -1,0 +1,53 @@
+// Stands between the screen's loop and the terminal, to tell whether a key came after a warning.
+//
+// A key doesn't say when it was pressed, and may have waited behind slow work, so the clock is no
+// guide. But the loop only asks for keys once it has handled the earlier ones and drawn the screen.
+// So while it waits for one, any warning is on the screen, and the next key hasn't been pressed.
+// Only that idle time counts as time to read a warning.
+import screen_io { ScreenIo }
+import tasks
+
+const time_to_read = 500ms
+
+// A wait is timed in steps, since one that ends late may have had a key waiting all along.
+const step = 20ms
+
+// Idle time is only counted while some warning still needs it.
+pub type Record { idle: Duration = 0s, needed: Duration = 0s }
+
+pub shared port Keyboard = Record { start_warning, is_read, is_timing, add_idle }
+
+pub fn Record.new() -> Record { Record {} }
+
+// A warning that's been raised, and may not have been seen yet.
+pub type Warning { read_at: Duration }
+
+pub fn Record.start_warning(edit self) -> Warning {
+  @needed = @idle + time_to_read
+  Warning { read_at: @needed }
+}
+
+// Whether there was time to read the warning before the key that's being handled was pressed.
+pub fn Record.is_read(self, warning: Warning) -> Bool { @idle >= warning.read_at }
+
+fn Record.is_timing(self) -> Bool { @idle < @needed }
+
+fn Record.add_idle(edit self, time: Duration) { @idle += time }
+
+pub data Watcher {}
+
+pub Watcher is ScreenIo {
+  forward size, palette, is_full_screen, hold, release, draw, write, wait_for_resize, suspend
+
+  fn read(self, max_bytes: Size) -> ScreenIo.read {
+    while Keyboard.is_timing() {
+      start = Clock.monotonic()
+      found = tasks.limit_waits(step, () => ScreenIo.read(max_bytes))
+      waited = Clock.monotonic() - start
+      if waited < 2 * step { Keyboard.add_idle(waited) }
+      if found is not :timed_out or tasks.is_canceled() { return found }
+    }
+
+    ScreenIo.read(max_bytes)
+  }
+}
