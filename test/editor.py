@@ -46,6 +46,9 @@ class Editor:
     def press(self, keys):
         os.write(self.keyboard, keys.encode())
 
+    def paste(self, text):
+        self.press(f"\x1b[200~{text}\x1b[201~")
+
     def screen(self):
         while select.select([self.keyboard], [], [], 0)[0]:
             self.output += self.decoder.decode(os.read(self.keyboard, 65536))
