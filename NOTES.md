@@ -15,7 +15,7 @@
    more clues both fit, and differ.
 6. Only a finished puzzle is exported, with its true answer, and every hint follows from what it
    cites.
-7. What I typed is never lost unless I say so.
+7. What I typed is never lost unless I say so, even if the terminal is closed during an export.
 8. An export never destroys text that this run didn't export, and a save never destroys another
    program's change, unless I pressed Ctrl-E or Ctrl-S when its warning had been on the screen for
    half a second.
@@ -71,6 +71,9 @@
   may have to be repeated. An early press doesn't start it again, but closing the help does.
 - If the last save fails, the text goes to FILE.unsaved-1, or the next free number, or failing that
   is printed. The exit code is then 1. Otherwise it's 0 after Ctrl-Q and 130 after Ctrl-C.
+- Ctrl-E first saves any edit. Keys that are pressed during the export, even Ctrl-C, wait for it.
+- A signal abandons an export, whose file is then as it was. It waits for a solve, or a terminal that
+  has stopped taking output, for up to five minutes, so that the text can be saved.
 - An export is refused if a link makes its file the puzzle's own, however often Ctrl-E is pressed.
 - The offer to replace an export's file stands for as long as it's on the screen, even if the file
   changes again. Any other key or paste takes it away, and so does a second Ctrl-E that fails.

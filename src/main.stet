@@ -2,8 +2,10 @@
 //
 // An editor for who-owns-what puzzles, which solves the clues as they're written.
 import cli
+import cores
 import io
 import screen_io { ScreenIo }
+import tasks
 import terminal
 import extra/term_ui as ui
 import ./app { App }
@@ -33,8 +35,9 @@ const save_interval = 1s
 const saved_notice = "Saved."
 const other_text_notice = "Not exported: the export file has other text. Ctrl-E again replaces it."
 
-// How long the program has to finish after a signal such as SIGTERM.
-const time_to_stop = 5s
+// How long the program has to finish after a signal such as SIGTERM. After that it ends without
+// saving, so this has to outlast solving, which can't be interrupted.
+const time_to_stop = 5m
 
 type State {
   app: App,
@@ -77,6 +80,12 @@ fn autosave(path: Path, edit state: State) {
 
   if ui.every("save", save_interval) { save(path, edit state, overwrites: false) }
 
+  // That timer can't run during an export.
+  ui.intercept_keys(event => {
+    if event is :key(:char('e'), :ctrl) { save(path, edit state, overwrites: false) }
+    false
+  })
+
   // Someone who presses Ctrl-S out of habit hasn't agreed to overwrite anything.
   if ui.is_pressed(:char('s'), mods: :ctrl) {
     state.saved.keep()
@@ -111,7 +120,10 @@ fn export_key(path: Path, export_path: Path, edit state: State) {
   replaces = state.app.notice == other_text_notice
   if replaces and not (state.offer is some(offer) and Keyboard.is_read(offer)) { return }
 
-  Handout { text, left_out_count } = handout.of(state.app) else {
+  // This can take minutes, so a signal or a closed terminal abandons it.
+  made = tasks.cancel_when(() => cores.compute(() => handout.of(state.app)), keyboard.collect)
+    else return
+  Handout { text, left_out_count } = made else {
     state.app.notice = "Only a finished puzzle can be exported."
     return
   }
@@ -161,22 +173,47 @@ fn restart_covered_warning(edit state: State) {
 
 // Takes over the terminal, runs the view until it ends, and then puts the terminal back.
 fn run_on_screen(path: Path, export_path: Path, edit state: State) -> ui.Ending {
-  (ending, received) = terminal.full_screen(time_to_stop, screen => with ScreenIo = screen.io() {
-    options = ui.Options { uses_mouse: false }
-    with Keyboard = keyboard.Record(), ScreenIo = keyboard.Watcher {} {
-      ui.run(edit state, options, (edit draft, edit provider) => with ui.View = edit provider {
-        autosave(path, edit draft)
-        restart_covered_warning(edit draft)
-        withdraw_offer(edit draft.app)
-        export_key(path, export_path, edit draft)
-        view.show(edit draft.app)
-      })
-    }
-  })
+  with Keyboard = keyboard.Record() {
+    (ending, received) = terminal.full_screen(time_to_stop, screen => with ScreenIo = screen.io() {
+      options = ui.Options { uses_mouse: false }
+      with ScreenIo = keyboard.Watcher {} {
+        ui.run(edit state, options, (edit draft, edit provider) => with ui.View = edit provider {
+          autosave(path, edit draft)
+          restart_covered_warning(edit draft)
+          withdraw_offer(edit draft.app)
+          export_key(path, export_path, edit draft)
+          view.show(edit draft.app)
+        })
+      }
+    })
 
-  // If a signal stopped the program, it exits by that signal once main has returned.
-  if received is some(signal) { Signals.exit_with_signal(signal) }
-  ending
+    // If a signal stopped the program, it exits by that signal once main has returned.
+    if received is some(signal) {
+      Signals.exit_with_signal(signal)
+      type_in(edit state.app, Keyboard.take_typed(Size.largest()).utf8_lossy())
+    }
+
+    ending
+  }
+}
+
+// Makes the edits that were still waiting behind an export when a signal came. A panic only loses
+// those, and the text from before them is still saved.
+fn type_in(edit app: App, keys: Str) {
+  if keys.is_empty() { return }
+  app = tasks.isolated(() => {
+    var edited = app, session = ui.Session.new((80, 24))
+    session.send_keys(keys)
+    _ = session.render((edit provider) => with ui.View = edit provider {
+      // The editor would take this for a move.
+      _ = ui.is_pressed(:char('e'), mods: :ctrl)
+      view.show(edit edited)
+    })
+
+    edited
+  }) catch _ {
+    return
+  }
 }
 
 // Returns false if the text had to go somewhere other than its file.
