@@ -196,6 +196,48 @@ test "two answers don't look the same when their names are cut short" {
   expect screen.contains("Robert   *light …2 *golden…2 *police…2")
 }
 
+// The grid's headings from left to right, and its labels from top to bottom.
+fn names_in_grid(screen: Str) -> (List<Text>, List<Text>) {
+  grid = findings_of(screen)
+  rule = grid.find_where(row => row.has('┼')) else panic("there's no grid")
+  left = grid[rule].find('┼') else panic("the rule has one")
+  headings = List.filled_by((grid[rule].size - left) / 2, at => {
+    joined(grid[1..rule].map(row => row.get(left + 1 + 2 * at) else ' '))
+  })
+
+  (headings, grid.filter(row => row.has('│')).map(row => joined(row[..left])))
+}
+
+fn digits_in(text: Str) -> Text { joined(text.char_list().filter(char => char.is_digit())) }
+
+fn harbor_with_houses(houses: Str) -> Text {
+  samples.harbor().replace("red, green, blue, white, yellow", houses)
+}
+
+test "a house isn't headed with another's number" {
+  (headings, _) = names_in_grid(screen_after(harbor_with_houses("101, 102, 102A, 102B, 103"), ""))
+  expect [headings[0], headings[1], headings[4]] == ["101", "102", "103"]
+  expect Set.of(headings[..5]).size == 5
+  for heading in headings[2..4] {
+    expect not heading.contains("3") and not heading.contains("4")
+  }
+}
+
+test "Apartment 4 is shown with no digit but 4, wherever it's listed" {
+  houses = "Apartment 5, Apartment 4, Apartment 3, Apartment 2, Apartment 1"
+  clues = """
+    Order: hidden
+    Apartment 5 is the first house.
+    Apartment 4 is the second house.
+    Apartment 3 is the third house.
+    Apartment 2 is the fourth house.
+    """
+  shown = screen_after("{harbor_with_houses(houses)}{clues}", "")
+  bram = table_in(shown, "The answer", 5)[1].words().list()
+  expect bram[0] == "Bram" and digits_in(bram[1]) == "4"
+  expect digits_in(names_in_grid(shown).0[1]) == "4"
+}
+
 test "no two names in a list look the same anywhere, however long they start alike" {
   (size, columns, shared_letters) = (each(4, 5), each(80, 120, 200), each(0..30))
   lists = ["p", "h", "t", "j"].map(letter => {
@@ -207,15 +249,8 @@ test "no two names in a list look the same anywhere, however long they start ali
   cells = table.map(row => row.replace("*", " ").words().map(cell => copy cell))
   for kind in 0..4 { expect Set.of(cells.map(row => row[kind])).size == size }
 
-  grid = findings_of(screen_after(text, "\t", (columns, 24)))
-  rule = grid.find_where(row => row.has('┼')) else panic("there's no grid")
-  left = grid[rule].find('┼') else panic("the rule has one")
-  labels = grid.filter(row => row.has('│')).map(row => joined(row[..left]))
-  headings = List.filled_by(3 * size, at => {
-    joined(grid[1..rule].map(row => row.get(left + 1 + 2 * at) else ' '))
-  })
-
-  expect labels.size == 3 * size
+  (headings, labels) = names_in_grid(screen_after(text, "\t", (columns, 24)))
+  expect labels.size == 3 * size and headings.size == 3 * size
   for names in (labels + headings).chunks(size) { expect Set.of(names).size == size }
 }
 
