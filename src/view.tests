@@ -1,9 +1,12 @@
 // A Session runs the view with no terminal.
+import random { Rng }
+import unicode
 import extra/tui { Frame }
+import ./cast
 import ./english
 import ./insight
 import ./model { Idea }
-import ./puzzle { Clue, HouseCount, Row }
+import ./puzzle { Clue, HouseCount, Kind, Row }
 import ./samples
 import ./screen as reading { Screen }
 
@@ -168,14 +171,21 @@ test "a puzzle of five fits a standard screen, and Tab shows its whole grid" {
   expect grid.count("·") == 150 and not grid.contains("Another answer")
 }
 
-// The findings' side of each row, from their first to the last that's drawn.
+// The findings' side of each row, from their first to the last that's drawn. A wide character is
+// followed by a zero.
 fn findings_of(screen: Str) -> List<List<Char>> {
-  rows = screen.lines()[1..].map(line => line.char_list())
-  from = screen.lines()[1].cut_text("Known by").0.char_count()
+  rows = screen.lines()[1..].map(line => line.char_list().flat_map(char => cells_of(char)))
+  from = tui.display_width(screen.lines()[1].cut_text("Known by").0)
   rows.map(row => copy row[min(from, row.size)..])
 }
 
-fn joined(chars: [Char]) -> Text { chars.map(char => "{char}").join("").trim() }
+fn cells_of(char: Char) -> List<Char> {
+  if unicode.char_width(char) == 2 { [char, '\0'] } else { [char] }
+}
+
+fn joined(chars: [Char]) -> Text {
+  chars.map(char => "{char}").join("").replace("\0", "").trim()
+}
 
 // The rows of the table that has this title.
 fn table_in(screen: Str, title: Str, size: Size) -> List<Text> {
@@ -208,7 +218,9 @@ fn names_in_grid(screen: Str) -> (List<Text>, List<Text>) {
   (headings, grid.filter(row => row.has('│')).map(row => joined(row[..left])))
 }
 
-fn digits_in(text: Str) -> Text { joined(text.char_list().filter(char => char.is_digit())) }
+fn digits_in(text: Str) -> Text {
+  joined(text.char_list().filter(char => unicode.is_digit(char)))
+}
 
 fn harbor_with_houses(houses: Str) -> Text {
   samples.harbor().replace("red, green, blue, white, yellow", houses)
@@ -252,6 +264,100 @@ test "no two names in a list look the same anywhere, however long they start ali
   (headings, labels) = names_in_grid(screen_after(text, "\t", (columns, 24)))
   expect labels.size == 3 * size and headings.size == 3 * size
   for names in (labels + headings).chunks(size) { expect Set.of(names).size == size }
+}
+
+const name_pieces: List<Text> = [
+  "1", "10", "2", "٣", "A", "a", "n", "Ann", " ", ".", "Apartment ", "é", "猫", "…", "†",
+]
+
+fn is_list(names: [Text]) -> Bool {
+  (cast.parse_list(names.join(", ")) == names) catch _ { false }
+}
+
+// These are made of just a few pieces, so that they're much alike.
+fn alike_names(edit rng: Rng, size: Size) -> List<Text> {
+  loop {
+    few = rng.sample(name_pieces, 4)
+    names = List.filled_by(size, _ => {
+      parts = List.filled_by(1 + rng.below(6), _ => english.pick(edit rng, few))
+      parts.join("").words().list().join(" ")
+    })
+
+    if is_list(names) { return names }
+  }
+}
+
+// Each way that a list is shown on any page, with its number among the lists.
+fn lists_shown(text: Str, size: (Int, Int)) -> List<(Size, List<Text>)> {
+  read = App(text).review
+  (some(names), :too_weak(answer, _)) =
+    (read.draft.cast, read.verdict) else panic("it has no clues")
+  count = names.row.house_count
+  var found = List<(Size, List<Text>)>()
+  for page in ["", "\t"] {
+    (headings, labels) = names_in_grid(screen_after(text, page, size))
+    for at, list in headings.last_items(3 * count).chunks(count).list() {
+      found.push((at + 1, copy list))
+    }
+
+    for at, list in labels.chunks(count).list() { found.push(([0, 3, 2, 1][at], copy list)) }
+  }
+
+  rows = table_in(screen_after(text, "", size), "One answer", count).map(row => {
+    row.replace("*", " ").split_text("  ").map(cell => copy cell.trim()).filter(cell => cell != "")
+  })
+
+  for at, kind in puzzle.named_kinds {
+    found.push((at, kind.things(count).map(thing => rows[answer.housemate(thing, :person)][at])))
+  }
+
+  found
+}
+
+// Nobody tells two names apart by their case or their periods.
+fn look_of(name: Str) -> Text {
+  unicode.lower(name).replace(".", "").words().list().join(" ")
+}
+
+fn expect_no_false_name(names: [Text], shown: [Text]) {
+  expect Set.of(shown.map(name => look_of(name))).size == names.size
+  has_digit = digits_in(names.join("")) != ""
+  for at, name in names {
+    if shown[at] == name { continue }
+    expect tui.display_width(name) > 3
+    for other in names.filter(each => each != name) {
+      expect look_of(shown[at]) != look_of(other)
+      expect look_of(shown[at].replace("…", "")) != look_of(other)
+    }
+
+    if has_digit {
+      expect digits_in(shown[at]).char_list().all(digit => name.char_list().has(digit))
+    }
+  }
+}
+
+test "no name on the screen passes for another, even one that's copied from the screen" (
+  seed: u64,
+) {
+  var rng = random.new(seed)
+  count = english.pick(edit rng, [4, 5])
+  size = english.pick(edit rng, [(80, 24), (80, 24), (110, 30), (200, 50)])
+  order = english.pick(edit rng, ["listed", "hidden"])
+  var lists = List.filled_by(4, _ => alike_names(edit rng, count))
+  for _ in 0..3 {
+    found = lists_shown("{english.headed(lists).join("\n")}\nOrder: {order}", size)
+    for (kind, shown) in found { expect_no_false_name(lists[kind], shown) }
+    for (kind, shown) in rng.sample(found, 4) {
+      var changed = lists[kind]
+      changed[rng.below(count)] = english.pick(edit rng, shown)
+      if is_list(changed) { lists[kind] = changed }
+    }
+  }
+}
+
+test "the last heading keeps its wide letters at the edge of the screen" {
+  text = five.replace("teacher, vet", "A, A医")
+  expect names_in_grid(screen_after(text, "")).0[13..] == ["A", "A医"]
 }
 
 test "a puzzle can be drawn at any size" (columns: u8, rows: u8, is_finished: Bool) {
