@@ -28,6 +28,9 @@
     whole.
 13. A sentence that a shared name could make mean two things is marked, and keeps my puzzle from
     being called finished.
+14. A name on the screen never passes for another. At 80 by 24 or larger, no two names of a list look
+    alike, and none reads as another's whole name. If a list has a digit, none of its names is shown
+    with a digit that isn't its own.
 
 ## Other rules
 - What's "known by the caret's line" is what follows from the clues on that line and above it. The

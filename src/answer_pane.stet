@@ -2,6 +2,7 @@
 import extra/tui { Frame, Style }
 import ./cast { Cast }
 import ./puzzle { Arrangement, HouseCount, Kind }
+import ./short_name
 
 const gap = 2
 
@@ -24,7 +25,7 @@ pub fn draw(edit frame: Frame, title: Str, names: Cast, answer: Arrangement, oth
       is_different = thing != other.housemate(person, kind)
       style = if is_different { differs } else { Style {} }
       if is_different { frame.put(column - 1, row + 1, "*", style) }
-      frame.put(column, row + 1, names.short_name(thing, widths[at], tui.truncate), style)
+      frame.put(column, row + 1, short_name.of(names, thing, widths[at], :across), style)
       column += widths[at] + gap
     }
   }

@@ -49,15 +49,6 @@ pub fn Cast.public_list(self, kind: Kind) -> List<Text> {
   names.sorted_by(name => (text_search.fold(key(name)), key(name)))
 }
 
-// Fits a name into the room by `cut`. If that leaves it like another in its list, it ends with its
-// number in that list.
-pub fn Cast.short_name(self, thing: Thing, room: Size, cut: fn(Str, Size) -> Text) -> Text {
-  short = cut(@name(thing), room)
-  alike = @lists[Int(puzzle.kind_of(thing))].count(name => cut(name, room) == short)
-  if alike == 1 or short == @name(thing) or room == 0 { return short }
-  "{cut(@name(thing), room - 1)}{puzzle.index_of(thing) + 1}"
-}
-
 // How many columns the longest name of this kind takes.
 pub fn Cast.widest(self, kind: Kind) -> Int {
   @lists[Int(kind)].map(name => unicode.display_width(name)).max() else panic("no list is empty")

@@ -4,6 +4,7 @@ import extra/tui { Frame, Style }
 import ./cast { Cast }
 import ./insight { Insight }
 import ./puzzle { Clue, HouseCount, Kind, Order, things_of }
+import ./short_name
 
 // Names run down the top of the columns, cut to at least this many letters.
 const min_heading_rows = 3
@@ -50,11 +51,19 @@ fn draw_bands(
   heading_rows = min(min_heading_rows + spare_rows, widest(names, headed))
 
   block_width = 2 * count
-  room = max(frame.columns - headed.size * block_width, 0)
+
+  // A wide letter in the last heading reaches past the grid.
+  last_name = names.name(columns[columns.size - 1])
+  overhang = if unicode.graphemes(last_name).any(letter => tui.display_width(letter) > 1) {
+    1
+  } else {
+    0
+  }
+
+  room = max(frame.columns - headed.size * block_width - overhang, 0)
   label_width = min(widest(names, kinds) + 1, room)
   for at, thing in columns {
-    heading =
-      names.short_name(thing, heading_rows, (name, rows) => unicode.first_graphemes(name, rows))
+    heading = short_name.of(names, thing, heading_rows, :down)
     draw_heading(edit frame, label_width + 1 + 2 * at, heading_rows, heading)
   }
 
@@ -64,7 +73,7 @@ fn draw_bands(
     frame.put(0, top, "{"─".repeat(label_width)}{blocks}", faint)
     for at, subject in kind.things(count) {
       row = top + 1 + at
-      frame.put(0, row, names.short_name(subject, label_width, tui.truncate), Style {})
+      frame.put(0, row, short_name.of(names, subject, label_width, :across), Style {})
       for position, object in things_of(partners(kind), count) {
         column = label_width + 2 * position
         if position % count == 0 { frame.put(column, row, "│", faint) }

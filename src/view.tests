@@ -355,6 +355,16 @@ test "no name on the screen passes for another, even one that's copied from the 
   }
 }
 
+test "a cut name takes the first of README.md's forms that tells it apart" {
+  (houses, expected) = each(
+    ("green, grey, Ann, anna, yellow", "gr1 gr2 Ann an4 yel"),
+    ("101, 102, 102A, 102B, Lodge", "101 102 …2A …2B Lod"),
+    ("Flat 4, Flat 5, Flat 16, Flat 26, 7", "F…4 F…5 …16 …26 7"),
+    ("Flat 2 East, Flat 1 East, 3, 4, 5", "F…† F…‡ 3 4 5"),
+  )
+  expect names_in_grid(screen_after(harbor_with_houses(houses), "")).0[..5].join(" ") == expected
+}
+
 test "the last heading keeps its wide letters at the edge of the screen" {
   text = five.replace("teacher, vet", "A, A医")
   expect names_in_grid(screen_after(text, "")).0[13..] == ["A", "A医"]
