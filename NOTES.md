@@ -4,6 +4,9 @@
 - Should "Ann lives next to the baker or pilot" be marked if pilot is a job and a house, but nobody's
   name? It's read as the house, since only a person and a job were asked for, and other sentences
   were to be read as before. But a solver could take it for the job, against rule 13.
+- Does rule 7 cover keys that I press while the editor is still solving, and that it hasn't shown yet?
+  They're lost if the terminal is closed, or a signal comes, before that solve ends. To keep them, it
+  would have to solve in the background.
 
 ## Rules that must always hold
 1. My puzzle is called finished only when exactly one arrangement of the names that I listed fits
