@@ -806,3 +806,55 @@ test "a warning that came up behind the help can be answered once it has been se
     expect read_file("elm.txt") == "theirs" and note_after(process, save_now) == "Saved."
   })
 }
+
+// Leaves the warning about the puzzle's file and the one about the export's, both long enough to
+// read.
+fn with_both_warnings(story: fn(HostProcess, Str)) {
+  with_puzzle(samples.harbor(), () => {
+    write_file("elm.export.txt", "my handout")
+    process = open_puzzle()
+    theirs = "{samples.harbor()}# theirs\n"
+    write_file("elm.txt", theirs)
+    press(process, "#", warning)
+    expect note_after(process, export_now) == has_other_text and screen(process).contains(warning)
+    _ = tasks.sleep(1s)
+    story(process, theirs)
+  })
+}
+
+test "with both warnings up, Ctrl-E only agrees to the one about the export" with scenarios {
+  with_both_warnings((process, theirs) => {
+    expect note_after(process, export_now) == exported and screen(process).contains(warning)
+    expect read_file("elm.export.txt") == handout.of(App(samples.harbor()))?.text
+    expect read_file("elm.txt") == theirs
+  })
+}
+
+test "with both warnings up, Ctrl-S agrees to its own and withdraws the other" with scenarios {
+  with_both_warnings((process, _) => {
+    expect note_after(process, save_now) == "Saved." and not screen(process).contains(warning)
+    expect read_file("elm.txt") == "{samples.harbor()}#"
+    _ = tasks.sleep(1s)
+    expect note_after(process, export_now) == has_other_text
+    expect read_file("elm.export.txt") == "my handout"
+  })
+}
+
+test "Ctrl-E behind the help saves at once, and exports nothing" with scenarios {
+  with_puzzle(samples.finished, () => {
+    process = open_puzzle()
+    press(process, "#{help_key}{export_now}", "Help (Esc")
+    _ = tasks.sleep(70ms)
+    expect read_file("elm.txt") == "{samples.finished}#" and read_file("elm.export.txt") is none
+  })
+}
+
+test "a puzzle with no extension and a blank title is exported as a logic puzzle" with scenarios {
+  text = samples.harbor().replace("Title: Harbor Lane", "Title:")
+  scenarios.run(main, autostart: false, files: [("harbor", text)], () => {
+    process = open_puzzle("harbor")
+    press(process, "{to_top}\x1b[6~", "Known by line 11:")
+    expect note_after(process, export_now) == "Exported to harbor.export.txt"
+    expect read_file("harbor.export.txt") is some(export) and export.starts_with("Logic puzzle\n")
+  })
+}

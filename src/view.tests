@@ -361,6 +361,7 @@ test "a cut name takes the first of README.md's forms that tells it apart" {
     ("101, 102, 102A, 102B, Lodge", "101 102 …2A …2B Lod"),
     ("Flat 4, Flat 5, Flat 16, Flat 26, 7", "F…4 F…5 …16 …26 7"),
     ("Flat 2 East, Flat 1 East, 3, 4, 5", "F…† F…‡ 3 4 5"),
+    ("Flat 2 East, Flat 1 East, 3†, 4, 5", "F…‡ F…§ 3† 4 5"),
   )
   expect names_in_grid(screen_after(harbor_with_houses(houses), "")).0[..5].join(" ") == expected
 }
@@ -814,4 +815,46 @@ test "other choices are read, though people are named for jobs" {
   finished = screen_after("{samples.cook}The cook is Baker or Mason.", "")
   expect finished.contains("Finished")
   expect table_in(finished, "The answer", 4)[0].words().list() == ["Baker", "red", "cat", "cook"]
+}
+
+test "a sentence that can't be read keeps its own note, though it has a shared name" {
+  wrong_object = "What follows the verb isn't a listed name of the right kind."
+  (text, line, note) = each(
+    (
+      samples.green,
+      "Green is next to the fifth house.",
+      "A row of four has no fifth house, and no middle one.",
+    ),
+    (samples.green, "Green is next to the plumber.", wrong_object),
+    (samples.cook, "Baker is the plumber or cook.", wrong_object),
+  )
+  shown = screen_after("{text}{line}", "", (140, 24))
+  expect shown.contains("13 ? {line}") and shown.contains(note)
+}
+
+test "a second choice that's a job and a house, but nobody's name, is the house" {
+  text = """
+    People: Ann, Bob, Cara, Dev
+    Houses: red, green, pilot, white
+    Pets: cat, dog, fish, parrot
+    Jobs: baker, doctor, pilot, vet
+    Ann is the baker.
+
+    """
+  bare = screen_after(text, "Ann lives next to the baker or pilot.")
+  expect bare.contains(" 5   Ann") and bare.contains(" 6   Ann") and not bare.contains("?")
+  expect bare.contains("Ann    │× · × ·│")
+
+  either = screen_after(text, "Ann lives next to the baker or the pilot.")
+  expect either.contains(" 6 ? Ann") and either.contains("This could mean two things.")
+}
+
+test "the positions get columns of their own once the screen is wide enough" {
+  wide = screen_after(samples.zebra(), "", (115, 40))
+  (headings, _) = names_in_grid(wide)
+  expect headings.size == 20 and headings[..5] == ["1st", "2nd", "3rd", "4th", "5th"]
+
+  narrow = screen_after(samples.zebra(), "", (114, 40))
+  expect names_in_grid(narrow).0 == headings[5..]
+  expect wide.contains("250 of 250 squares") and narrow.contains("250 of 250 squares")
 }
