@@ -4,6 +4,7 @@ import extra/tui { Editor, Event }
 import ./clipboard { Clipboard }
 import ./draft
 import ./insight { Insight }
+import ./notice { Notice }
 import ./review { Review }
 
 const lines_per_page = 10
@@ -20,9 +21,9 @@ pub type App {
   pub page: Page = :answers,
   pub shows_help: Bool = false,
   // How the last command went. This takes the note's place until the next edit or move.
-  pub notice: Text = "",
+  pub notice: Notice? = none,
   // Why the text isn't being saved.
-  pub warning: Text = "",
+  pub save_problem: Notice? = none,
 }
   // The verdict and the marks are never those of an earlier text.
   claim @review.draft == draft.parse(@editor.text())
@@ -57,7 +58,7 @@ pub fn App.watch(edit self, event: Event) { @clipboard.watch(event) }
 pub fn App.handle(edit self, event: Event) -> Bool {
   line_before = @caret_line()
   is_handled = apply(edit @editor, edit @clipboard, event)
-  if is_handled { @notice.clear() }
+  if is_handled { @notice = none }
 
   // Most keys leave a half-written sentence half-written, and then there's nothing new to solve.
   read = draft.parse(@editor.text())

@@ -22,20 +22,20 @@ pub type Record {
   typed_ahead: List<u8> = [],
 }
 
-pub shared port Keyboard = Record { start_warning, is_read, is_timing, add_idle, keep, take_typed }
+pub shared port Keyboard = Record { start_timer, is_read, is_timing, add_idle, keep, take_typed }
 
 pub fn Record.new() -> Record { Record {} }
 
-// A warning that's been raised, and may not have been seen yet.
-pub type Warning { read_at: Duration }
+// Runs out once there's been time to read a warning.
+pub type Timer { read_at: Duration }
 
-pub fn Record.start_warning(edit self) -> Warning {
+pub fn Record.start_timer(edit self) -> Timer {
   @needed = @idle + time_to_read
-  Warning { read_at: @needed }
+  Timer { read_at: @needed }
 }
 
-// Whether there was time to read the warning before the key that's being handled was pressed.
-pub fn Record.is_read(self, warning: Warning) -> Bool { @idle >= warning.read_at }
+// Whether there was time to read its warning before the key that's being handled was pressed.
+pub fn Record.is_read(self, timer: Timer) -> Bool { @idle >= timer.read_at }
 
 fn Record.is_timing(self) -> Bool { @idle < @needed }
 

@@ -11,7 +11,8 @@ import extra/term_ui as ui
 import ./app { App }
 import ./exporter { Exporter, Refusal }
 import ./handout { Handout }
-import ./keyboard { Keyboard, Warning }
+import ./keyboard { Keyboard }
+import ./notice { Notice }
 import ./storage { ChangedElsewhere, Saved }
 import ./view
 
@@ -32,40 +33,28 @@ claim never uses files except [
 claim never uses Saved.overwrite except [autosave]
 
 const save_interval = 1s
-const saved_notice = "Saved."
-const other_text_notice = "Not exported: the export file has other text. Ctrl-E again replaces it."
 
 // How long the program has to finish after a signal such as SIGTERM. After that it ends without
 // saving, so this has to outlast solving, which can't be interrupted.
 const time_to_stop = 5m
 
-type State {
-  app: App,
-  saved: Saved,
-  exporter: Exporter = Exporter(),
-  // The warning that something else changed the file, while the screen has it.
-  contest: Warning? = none,
-  // The latest offer to replace an export. It only stands while it's the notice.
-  offer: Warning? = none,
-}
+type State { app: App, saved: Saved, exporter: Exporter = Exporter() }
 
 // Editing goes on after a save fails, and the save is tried again.
 fn save(path: Path, edit state: State, overwrites: Bool) {
   text = state.app.editor.text()
-  state.app.warning.clear()
-  contest = state.contest.take()
+  earlier = state.app.save_problem.take()
   (if overwrites {
     state.saved.overwrite(path, text)
   } else {
     state.saved.keep_up(path, text)
   }) catch e {
-    if state.app.notice == saved_notice { state.app.notice.clear() }
-    match e {
-      ChangedElsewhere(_) => {
-        state.app.warning = "Not saved: something else changed the file. Ctrl-S overwrites it."
-        state.contest = contest else Keyboard.start_warning()
-      }
-      io.Error(problem) => state.app.warning = "Not saved: {problem}"
+    if state.app.notice is some(:saved) { state.app.notice = none }
+    state.app.save_problem = match e {
+      // A warning that's already up keeps the time that it has had.
+      ChangedElsewhere(_) if earlier is some(:warning(..)) => earlier
+      ChangedElsewhere(_) => notice.warn_of(:changed_puzzle)
+      io.Error(problem) => Notice.report("Not saved: {problem}")
     }
   }
 }
@@ -75,7 +64,8 @@ fn autosave(path: Path, edit state: State) {
   claim before Saved.overwrite(_, _, _) {
     last ui.is_pressed returned true
       and last Keyboard.is_read returned true
-      and (old state.contest is not none or Saved.keep_up failed ChangedElsewhere)
+      and (old state.app.save_problem is some(:warning(:changed_puzzle, _))
+        or Saved.keep_up failed ChangedElsewhere)
   }
 
   if ui.every("save", save_interval) { save(path, edit state, overwrites: false) }
@@ -89,9 +79,9 @@ fn autosave(path: Path, edit state: State) {
   // Someone who presses Ctrl-S out of habit hasn't agreed to overwrite anything.
   if ui.is_pressed(:char('s'), mods: :ctrl) {
     state.saved.keep()
-    is_agreed = state.contest is some(warning) and Keyboard.is_read(warning)
+    is_agreed = notice.is_read_warning(state.app.save_problem, :changed_puzzle)
     save(path, edit state, overwrites: is_agreed)
-    if state.app.warning.is_empty() { state.app.notice = saved_notice }
+    if state.app.save_problem is none { state.app.notice = :saved }
   }
 }
 
@@ -106,9 +96,8 @@ fn export_key(path: Path, export_path: Path, edit state: State) {
   claim before Exporter.write(_, _, _, _, replaces) {
     last ui.is_pressed returned true
       and if replaces {
-        old state.app.notice == other_text_notice
-          and old state.offer is some(offer)
-          and Keyboard.is_read(offer) returned true
+        old state.app.notice is some(:warning(:other_export, timer))
+          and Keyboard.is_read(timer) returned true
       }
   }
 
@@ -117,43 +106,41 @@ fn export_key(path: Path, export_path: Path, edit state: State) {
   if not ui.is_pressed(:char('e'), mods: :ctrl, help: "export") { return }
 
   // A press that came too early leaves the offer as it is.
-  replaces = state.app.notice == other_text_notice
-  if replaces and not (state.offer is some(offer) and Keyboard.is_read(offer)) { return }
+  replaces = notice.is_read_warning(state.app.notice, :other_export)
+  if state.app.notice is some(:warning(..)) and not replaces { return }
 
   // This can take minutes, so a signal or a closed terminal abandons it.
   made = tasks.cancel_when(() => cores.compute(() => handout.of(state.app)), keyboard.collect)
     else return
   Handout { text, left_out_count } = made else {
-    state.app.notice = "Only a finished puzzle can be exported."
+    state.app.notice = :report("Only a finished puzzle can be exported.")
     return
   }
 
   state.app.notice = {
     state.exporter.write(path, export_path, text, replaces)
-    exported_notice(export_path, left_out_count)
+    Notice.report(exported_words(export_path, left_out_count))
   } catch e {
     match e {
-      Refusal(:own_file) => "Not exported: {export_path.display()} is the puzzle's own file."
-      Refusal(:other_text) => {
-        state.offer = Keyboard.start_warning()
-        other_text_notice
-      }
-      io.Error(problem) => "Not exported: {problem}"
+      Refusal(:own_file) =>
+        :report("Not exported: {export_path.display()} is the puzzle's own file.")
+      Refusal(:other_text) => notice.warn_of(:other_export)
+      io.Error(problem) => :report("Not exported: {problem}")
     }
   }
 }
 
-fn exported_notice(export_path: Path, left_out_count: Size) -> Text {
-  notice = "Exported to {export_path.display()}"
-  if left_out_count == 0 { return notice }
-  "{notice}, leaving out {left_out_count.with_noun("clue", "clues")}"
+fn exported_words(export_path: Path, left_out_count: Size) -> Text {
+  words = "Exported to {export_path.display()}"
+  if left_out_count == 0 { return words }
+  "{words}, leaving out {left_out_count.with_noun("clue", "clues")}"
 }
 
 // The offer to replace an export only stands until the next key or paste, wherever that goes.
 fn withdraw_offer(edit app: App) {
   ui.intercept_keys(event => {
-    if app.notice == other_text_notice and event is not :key(:char('e'), :ctrl) {
-      app.notice.clear()
+    if app.notice is some(:warning(..)) and event is not :key(:char('e'), :ctrl) {
+      app.notice = none
     }
 
     false
@@ -163,8 +150,8 @@ fn withdraw_offer(edit app: App) {
 // The help covers the warning, so the time to read that starts again at the key that closes it.
 fn restart_covered_warning(edit state: State) {
   ui.intercept_keys(_ => {
-    if state.app.shows_help and state.contest is not none {
-      state.contest = Keyboard.start_warning()
+    if state.app.shows_help and state.app.save_problem is some(:warning(risk, _)) {
+      state.app.save_problem = notice.warn_of(risk)
     }
 
     false

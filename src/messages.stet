@@ -18,7 +18,7 @@ pub fn verdict(reviewed: Review) -> Text {
 }
 
 pub fn note(state: App) -> Text {
-  if not state.notice.is_empty() { return state.notice }
+  if state.notice is some(notice) { return notice.words() }
   line = state.caret_line()
   if state.review.draft.lines[line] is :unrecognized(problem) { return problem.message() }
   match state.review.marks[line] {

@@ -51,8 +51,8 @@ pub fn show(edit app: App) {
     ui.column(width: :fixed(width), height: :fill, () => findings(app))
   }))
 
-  if not app.warning.is_empty() {
-    ui.text(app.warning, style: Style { color: :red, bold: true })
+  if app.save_problem is some(problem) {
+    ui.text(problem.words(), style: Style { color: :red, bold: true })
   }
 
   ui.key_help()
