@@ -7,6 +7,7 @@ import server/scenarios {
   HostProcess, becomes_true, main_host, read_file, read_file_bytes, remove_file, run_command,
   start_command, write_file,
 }
+import ./handout
 import ./samples
 
 const quit = "\x11"
