@@ -8,16 +8,12 @@ import server/scenarios {
   start_command, write_file,
 }
 import ./handout
+import ./key_codes {
+  backspace, ctrl_g, cut, enter, export_now, f5, help_key, interrupt, left, page_down, paste_cut,
+  pasted, quit, redo, redraw, right, save_now, tab, to_line_end, to_top, undo, up,
+}
 import ./samples
 
-const quit = "\x11"
-const save_now = "\x13"
-const export_now = "\x05"
-const undo = "\x1a"
-const left = "\x1b[D"
-const to_top = "\x1b[1;5H"
-const to_line_end = "\x1b[F"
-const help_key = "\x1bOP"
 const leave_full_screen = "\x1b[?1049l"
 
 fn with_puzzle(text: Str, story: fn()) {
@@ -48,7 +44,7 @@ test "however it's stopped, it saves and puts the terminal back" with scenarios 
   with_puzzle(samples.lists, () => {
     process = open_puzzle()
     press(process, "Ann owns the cat", "Settles")
-    (keys, code) = each((quit, 0), ("\x03", 130), ("", 143))
+    (keys, code) = each((quit, 0), (interrupt, 130), ("", 143))
     if keys.is_empty() { process.signal(:term) } else { process.type_text(keys) }
     expect process.wait_for_exit(10s) == code
     expect process.terminal_output().contains(leave_full_screen)
@@ -103,8 +99,6 @@ test "a file from Windows is saved with LF and no byte-order mark" with scenario
     expect read_file("elm.txt") == "{samples.lists}Ann"
   })
 }
-
-fn pasted(text: Str) -> Text { "\x1b[200~{text}\x1b[201~" }
 
 test "a clue that's pasted below a comment from a word processor is read" with scenarios {
   with_puzzle(samples.finished, () => {
@@ -206,7 +200,7 @@ test "a cut that's undone stays undone, wherever its save failed" with scenarios
   with_puzzle(samples.finished, () => {
     process = open_puzzle()
     fail_one_change(each(0..10))
-    press(process, "\x1b[A\x0b{save_now}", "Too weak")
+    press(process, "{up}{cut}{save_now}", "Too weak")
     press(process, undo, "Finished")
     process.type_text(quit)
     code = process.wait_for_exit(3s)
@@ -391,7 +385,7 @@ test "Ctrl-E exports a puzzle beside its file, once it's finished" with scenario
     press(process, export_now, "Only a finished puzzle")
     expect read_file("elm.export.txt") is none
 
-    press(process, "{samples.clues.replace("\n", "\r")}{export_now}", "Exported to elm.export.txt")
+    press(process, "{samples.clues.replace("\n", enter)}{export_now}", "Exported to elm.export.txt")
     expect read_file("elm.export.txt") == handout.of(App(samples.finished))?.text
 
     main_host().edit_disk(disk => disk.free_bytes = 0)
@@ -445,7 +439,10 @@ test "an export is written at once if there's none, or it's this run's, or the s
   with_puzzle(samples.harbor(), () => {
     process = open_puzzle()
     expect note_after(process, export_now) == exported
-    expect note_after(process, "{to_top}{to_line_end}\x7f\x7f\x7f\x7fWay{export_now}") == exported
+    expect note_after(
+      process,
+      "{to_top}{to_line_end}{backspace}{backspace}{backspace}{backspace}Way{export_now}",
+    ) == exported
     expect read_file("elm.export.txt") is some(text) and text.starts_with("Harbor Way\n")
     close(process)
     expect note_after(open_puzzle(), export_now) == exported
@@ -553,14 +550,14 @@ test "one Ctrl-E in elm.2 leaves the export of elm.1" with scenarios {
 
 // These leave the text as it is. Some go to the editor, some to the screen, and some to nothing.
 const interruptions: List<Text> = [
-  "\x1b[C{left}",
-  "\t",
+  "{right}{left}",
+  tab,
   save_now,
   "{help_key}{help_key}",
-  "\x0c",      // Ctrl-L
-  "\x07",      // Ctrl-G
-  "\x1b[15~",  // F5
-  "\x12",      // Ctrl-R, with nothing to redo
+  redraw,
+  ctrl_g,
+  f5,
+  redo,  // There's nothing to redo.
   pasted(""),
 ]
 
@@ -577,7 +574,7 @@ test "whatever happens, an export replaces other text only when it's asked twice
       match move {
         :exports => {}
         :retitles => {
-          process.type_text("{to_top}{to_line_end}{if version == 0 { "B" } else { "\x7f" }}")
+          process.type_text("{to_top}{to_line_end}{if version == 0 { "B" } else { backspace }}")
           version = 1 - version
         }
         :moves => process.type_text(left)
@@ -703,7 +700,7 @@ test "an unfinished puzzle isn't exported, however often it's asked" with scenar
 test "saving or exporting between two cuts starts the second afresh" with scenarios {
   with_puzzle("one\ntwo\n{samples.lists}", () => {
     process = open_puzzle()
-    process.type_text("{to_top}\x0b\x0b{each(save_now, export_now, "\x0c")}\x0b\x19")
+    process.type_text("{to_top}{cut}{cut}{each(save_now, export_now, redraw)}{cut}{paste_cut}")
     close(process)
     expect read_file("elm.txt") == "two\n{samples.lists}"
   })
@@ -854,7 +851,7 @@ test "a puzzle with no extension and a blank title is exported as a logic puzzle
   text = samples.harbor().replace("Title: Harbor Lane", "Title:")
   scenarios.run(main, autostart: false, files: [("harbor", text)], () => {
     process = open_puzzle("harbor")
-    press(process, "{to_top}\x1b[6~", "Known by line 11:")
+    press(process, "{to_top}{page_down}", "Known by line 11:")
     expect note_after(process, export_now) == "Exported to harbor.export.txt"
     expect read_file("harbor.export.txt") is some(export) and export.starts_with("Logic puzzle\n")
   })

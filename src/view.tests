@@ -1,42 +1,21 @@
-// A Session runs the view with no terminal.
 import random { Rng }
 import unicode
 import extra/tui { Frame }
 import ./cast
 import ./english
 import ./insight
+import ./key_codes {
+  backspace, ctrl_g, cut, down, enter, f5, help_key, left, page_up, paste_cut, pasted, redo, right,
+  tab, to_end, to_top, undo, up,
+}
 import ./model { Idea }
 import ./puzzle { Clue, HouseCount, Kind, Row }
 import ./samples
 import ./screen as reading { Screen }
-
-const up = "\x1b[A"
-const down = "\x1b[B"
-const page_up = "\x1b[5~"
-const to_top = "\x1b[1;5H"
-const to_end = "\x1b[1;5F"
-const cut = "\x0b"
-const paste_cut = "\x19"
-const undo = "\x1a"
-const redo = "\x12"
-
-fn render(edit session: ui.Session, edit app: App) -> Frame {
-  session.render((edit provider) => with ui.View = edit provider { show(edit app) })
-}
-
-// Returns the screen after the keys are typed at the end of the text.
-fn frame_after(text: Str, keys: Str, size: (Int, Int) = (80, 24)) -> Frame {
-  var app = App.new(text), session = ui.Session.new(size)
-  session.send_keys(keys)
-  render(edit session, edit app)
-}
-
-fn screen_after(text: Str, keys: Str, size: (Int, Int) = (80, 24)) -> Text {
-  frame_after(text, keys, size).text()
-}
+import ./sessions { app_after, frame_after, render, screen_after }
 
 test "what's typed appears on numbered lines" {
-  frame = frame_after("", "one\rtwo{up}!")
+  frame = frame_after("", "one{enter}two{up}!")
   expect frame.text().contains(" 1 ? one!") and frame.text().contains(" 2 ? two")
   expect frame.cursor == (9, 1)
 }
@@ -74,7 +53,7 @@ fn style_of(frame: Frame, text: Str) -> Style? {
 test "the verdict follows each change" {
   expect screen_after("", "").contains("Not started")
   expect screen_after(samples.lists, "").contains("Too weak")
-  expect screen_after(samples.lists, samples.clues.replace("\n", "\r")).contains("Finished")
+  expect screen_after(samples.lists, samples.clues.replace("\n", enter)).contains("Finished")
   expect screen_after(samples.finished, "Bob").contains("Not finished: can't read line 12")
   expect screen_after(samples.finished, "Bob{undo}").contains("Finished")
 }
@@ -128,7 +107,7 @@ test "the grid shows what's known by the caret's line" {
 }
 
 test "only the squares that the caret's line settles are highlighted" {
-  frame = frame_after(samples.lists, "Ann owns the cat\rBob is not the pilot")
+  frame = frame_after(samples.lists, "Ann owns the cat{enter}Bob is not the pilot")
   expect ui.highlighted_text(frame).count("×") == 1 and not ui.highlighted_text(frame).contains("●")
   expect frame.text().contains("Settles 1 square. Bob is not the")
 }
@@ -137,7 +116,7 @@ test "what's known above a conflict is still shown" {
   expect screen_after(samples.finished, "Ann is the pilot")
     .contains("Nothing fits the clues up to line 12")
   expect screen_after(samples.finished, "Ann is the pilot{up}").contains("96 of 96")
-  expect screen_after(samples.finished, "Ann is the pilot\rBob owns the dog")
+  expect screen_after(samples.finished, "Ann is the pilot{enter}Bob owns the dog")
     .contains("The clues above already conflict.")
 }
 
@@ -167,7 +146,7 @@ test "a puzzle of five fits a standard screen, and Tab shows its whole grid" {
   expect both.contains("Evangel…│· · · · ·│· · · · ·│· · · · ·") and both.count("Evangel") == 4
   expect both.contains("Another answer")
 
-  grid = screen_after(five, "\t")
+  grid = screen_after(five, tab)
   expect grid.count("·") == 150 and not grid.contains("Another answer")
 }
 
@@ -210,12 +189,12 @@ test "two answers don't look the same when their names are cut short" {
 fn names_in_grid(screen: Str) -> (List<Text>, List<Text>) {
   grid = findings_of(screen)
   rule = grid.find_where(row => row.has('┼')) else panic("there's no grid")
-  left = grid[rule].find('┼') else panic("the rule has one")
-  headings = List.filled_by((grid[rule].size - left) / 2, at => {
-    joined(grid[1..rule].map(row => row.get(left + 1 + 2 * at) else ' '))
+  edge = grid[rule].find('┼') else panic("the rule has one")
+  headings = List.filled_by((grid[rule].size - edge) / 2, at => {
+    joined(grid[1..rule].map(row => row.get(edge + 1 + 2 * at) else ' '))
   })
 
-  (headings, grid.filter(row => row.has('│')).map(row => joined(row[..left])))
+  (headings, grid.filter(row => row.has('│')).map(row => joined(row[..edge])))
 }
 
 fn digits_in(text: Str) -> Text {
@@ -261,7 +240,7 @@ test "no two names in a list look the same anywhere, however long they start ali
   cells = table.map(row => row.replace("*", " ").words().map(cell => copy cell))
   for kind in 0..4 { expect Set.of(cells.map(row => row[kind])).size == size }
 
-  (headings, labels) = names_in_grid(screen_after(text, "\t", (columns, 24)))
+  (headings, labels) = names_in_grid(screen_after(text, tab, (columns, 24)))
   expect labels.size == 3 * size and headings.size == 3 * size
   for names in (labels + headings).chunks(size) { expect Set.of(names).size == size }
 }
@@ -294,7 +273,7 @@ fn lists_shown(text: Str, size: (Int, Int)) -> List<(Size, List<Text>)> {
     (read.draft.cast, read.verdict) else panic("it has no clues")
   count = names.row.house_count
   var found = List<(Size, List<Text>)>()
-  for page in ["", "\t"] {
+  for page in ["", tab] {
     (headings, labels) = names_in_grid(screen_after(text, page, size))
     for at, list in headings.last_items(3 * count).chunks(count).list() {
       found.push((at + 1, copy list))
@@ -377,14 +356,13 @@ test "a puzzle can be drawn at any size" (columns: u8, rows: u8, is_finished: Bo
 }
 
 test "F1 shows the help, which keeps keys from the text until it's closed" {
-  help_key = "\x1bOP"
   expect screen_after(samples.lists, help_key).contains("is a comment.")
   closed = screen_after(samples.lists, "{help_key}xyz{help_key}Ann")
   expect closed.contains(" 5 ? Ann") and not closed.contains("is a comment.")
 }
 
 test "the help fits a standard screen, with the heading and the clues about positions" {
-  shown = screen_after(samples.lists, "\x1bOP")
+  shown = screen_after(samples.lists, help_key)
   for part in [
     "Help (Esc closes this)",
     "Ann owns the cat.",
@@ -549,7 +527,10 @@ test "lists that end like \"Dev and Eve\" make a puzzle of five" {
     """
   expect screen_after(text, "").lines()[0].trim() == "Too weak: more than one answer fits"
 
-  shown = screen_after(text, "\rDev lives in the white house.\rDev owns the owl.\rDev is the vet.")
+  shown = screen_after(
+    text,
+    "{enter}Dev lives in the white house.{enter}Dev owns the owl.{enter}Dev is the vet.",
+  )
   expect shown.contains("Finished")
   expect table_in(shown, "The answer", 5)[4].words().list()
     == ["Eve", "yellow", "rabbit", "teacher"]
@@ -560,14 +541,6 @@ test "a list that could be split at either \"and\" is marked, and the note asks 
   shown = screen_after("{samples.lists.replace("Houses: red, green, blue, white", "")}{line}", "")
   expect shown.contains(" 5 ? Houses:") and shown.contains("Not started")
   expect shown.contains("a comma before the last name")
-}
-
-// Returns the app after the keys are typed at the end of the text.
-fn app_after(text: Str, keys: Str) -> App {
-  var app = App.new(text), session = ui.Session.new((80, 24))
-  session.send_keys(keys)
-  _ = render(edit session, edit app)
-  app
 }
 
 test "cuts in a row are pasted together, in order" {
@@ -593,7 +566,7 @@ const pieces: List<Text> = ["\n", "\n", "e", "a b", "\u{301}", "🇫", "👩\u{2
 
 test "Ctrl-Y straight after any cuts in a row gives the text back" (choices: List<u8>, lefts: u8) {
   text = choices.first_items(12).map(choice => pieces[choice % pieces.size]).join("")
-  to_start = "\x1b[D".repeat(lefts % 12 + 1)
+  to_start = left.repeat(lefts % 12 + 1)
   cuts = cut.repeat(each(1..6))
   expect app_after(text, "{to_start}{cuts}{paste_cut}").editor.text() == text
 
@@ -605,21 +578,22 @@ test "Ctrl-Y straight after any cuts in a row gives the text back" (choices: Lis
 }
 
 test "a line that starts with an accent is put back as it was" {
-  expect app_after("e\n\u{301}x", "{to_top}\x1b[C{cut.repeat(each(1..4))}{paste_cut}").editor.text()
+  expect app_after("e\n\u{301}x", "{to_top}{right}{cut.repeat(each(1..4))}{paste_cut}").editor
+      .text()
     == "e\n\u{301}x"
 }
 
 test "any other key or paste ends a run of cuts, wherever it goes" {
   other = each(
-    "\t",
-    "\x1bOP\x1bOP",
-    "\x1bOP{cut}\x1bOP",
-    "\x07",
-    "\x1b[15~",
+    tab,
+    "{help_key}{help_key}",
+    "{help_key}{cut}{help_key}",
+    ctrl_g,
+    f5,
     redo,
-    "\x1b[C\x1b[D",
-    "\x1b[200~\x1b[201~",
-    "x\x7f",
+    "{right}{left}",
+    pasted(""),
+    "x{backspace}",
   )
   app = app_after("one\ntwo\n", "{to_top}{cut}{cut}{other}{cut}{to_end}{paste_cut}")
   expect app.editor.text() == "\ntwo"
@@ -699,16 +673,17 @@ test "a house named first wins over the position, until the order is hidden" {
   text = "{samples.lists.replace("red, green, blue, white", "last, first, red, blue")}Ann lives in the first house."
   expect screen_after(text, "").contains("Ann     │× ● × ×│")
 
-  both = screen_after(text, "\rAnn lives in the second house.")
+  both = screen_after(text, "{enter}Ann lives in the second house.")
   expect both.contains(" 5 ~ Ann") and both.contains(" 6 ~ Ann")
 
-  hidden = screen_after("{text}\nAnn lives in the second house.", "\rOrder: hidden{to_top}{down}")
+  hidden =
+    screen_after("{text}\nAnn lives in the second house.", "{enter}Order: hidden{to_top}{down}")
   expect hidden.contains(" 2 ? Houses:") and hidden.contains("Not started")
   expect hidden.contains("With a hidden order, no house can be")
 }
 
 test "any key that shows more can be pressed at any size" (columns: u8, rows: u8, tabs: u8) {
-  expect frame_after(samples.hidden_harbor(), "\t".repeat(tabs % 3), (columns, rows)).rows == rows
+  expect frame_after(samples.hidden_harbor(), tab.repeat(tabs % 3), (columns, rows)).rows == rows
 }
 
 test "mirror images are different answers, with just their positions starred" {
@@ -743,12 +718,12 @@ test "mirror images are different answers, with just their positions starred" {
 
 test "Tab goes through the pages, and only has one for positions while the order is hidden" {
   for tabs, label in ["more grid", "positions", "answers", "more grid"] {
-    shown = screen_after(samples.hidden_harbor(), "\t".repeat(tabs))
+    shown = screen_after(samples.hidden_harbor(), tab.repeat(tabs))
     expect shown.lines()[23].contains(label) and shown.contains("The answer") == (tabs % 3 == 0)
   }
 
-  expect screen_after(five, "\t\t") == screen_after(five, "")
-  expect screen_after("{five}\nOrder: hidden", "\t\t\x7f").count("·") == 150
+  expect screen_after(five, "{tab}{tab}") == screen_after(five, "")
+  expect screen_after("{five}\nOrder: hidden", "{tab}{tab}{backspace}").count("·") == 150
 }
 
 test "at 80 by 24, Tab brings every square of a hidden puzzle into view" (
@@ -758,8 +733,8 @@ test "at 80 by 24, Tab brings every square of a hidden puzzle into view" (
   row = each(model.hidden_four, model.hidden_five)
   clues = model.clues_from(row, ideas.first_items(12), seed, false)
   text = english.write_out(row, clues, seed).join("\n")
-  grid = Screen(frame_after(text, "\t"), row.house_count).squares()
-  positions = Screen(frame_after(text, "\t\t"), row.house_count).position_squares()
+  grid = Screen(frame_after(text, tab), row.house_count).squares()
+  positions = Screen(frame_after(text, "{tab}{tab}"), row.house_count).position_squares()
 
   // These are compared with the model above.
   all = screen_of(row.house_count, text.lines().map(line => copy line), 0).squares()
