@@ -13,6 +13,7 @@ import ./key_codes {
   pasted, quit, redo, redraw, right, save_now, tab, to_line_end, to_top, undo, up,
 }
 import ./samples
+import ./screen as reading { Screen }
 
 const leave_full_screen = "\x1b[?1049l"
 
@@ -20,11 +21,13 @@ fn with_puzzle(text: Str, story: fn()) {
   scenarios.run(main, autostart: false, files: [("elm.txt", text)], story)
 }
 
-fn screen(process: HostProcess) -> Text {
+fn frame_of(process: HostProcess) -> tui.Frame {
   var pane = tui.Pane.new(80, 24, 0)
   _ = pane.push(process.terminal_output().bytes)
-  pane.frame(0).text()
+  pane.frame(0)
 }
+
+fn screen(process: HostProcess) -> Text { frame_of(process).text() }
 
 // Types the keys, and waits for the screen to show the text.
 fn press(process: HostProcess, keys: Str, expected: Str) {
@@ -423,10 +426,7 @@ const has_other_text = "Not exported: the export file has other text. Ctrl-E aga
 fn note_after(process: HostProcess, keys: Str) -> Text {
   process.type_text(keys)
   _ = tasks.sleep(70ms)
-  rows = screen(process).lines().map(row => row.char_list())
-  rule = rows.find_where(row => row.first() == '─') else panic("there's no note")
-  cells = rows[rule + 1..rule + 4].flat_map(row => row.first_items(40) + [' '])
-  cells.map(char => "{char}").join("").words().list().join(" ")
+  Screen(frame_of(process)).note()
 }
 
 fn close(process: HostProcess) {

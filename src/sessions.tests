@@ -2,6 +2,7 @@
 import extra/term_ui as ui
 import extra/tui { Frame }
 import ./app { App }
+import ./screen { Screen }
 import ./view
 
 const standard_size = (80, 24)
@@ -26,4 +27,8 @@ pub fn frame_after(text: Str, keys: Str, size: (Int, Int) = standard_size) -> Fr
 
 pub fn screen_after(text: Str, keys: Str, size: (Int, Int) = standard_size) -> Text {
   frame_after(text, keys, size).text()
+}
+
+pub fn read_after(text: Str, keys: Str, size: (Int, Int) = standard_size) -> Screen {
+  Screen(frame_after(text, keys, size))
 }

@@ -12,7 +12,7 @@ import ./model { Idea }
 import ./puzzle { Clue, HouseCount, Kind, Row }
 import ./samples
 import ./screen as reading { Screen }
-import ./sessions { app_after, frame_after, render, screen_after }
+import ./sessions { app_after, frame_after, read_after, render, screen_after }
 
 test "what's typed appears on numbered lines" {
   frame = frame_after("", "one{enter}two{up}!")
@@ -150,29 +150,6 @@ test "a puzzle of five fits a standard screen, and Tab shows its whole grid" {
   expect grid.count("·") == 150 and not grid.contains("Another answer")
 }
 
-// The findings' side of each row, from their first to the last that's drawn. A wide character is
-// followed by a zero.
-fn findings_of(screen: Str) -> List<List<Char>> {
-  rows = screen.lines()[1..].map(line => line.char_list().flat_map(char => cells_of(char)))
-  from = tui.display_width(screen.lines()[1].cut_text("Known by").0)
-  rows.map(row => copy row[min(from, row.size)..])
-}
-
-fn cells_of(char: Char) -> List<Char> {
-  if unicode.char_width(char) == 2 { [char, '\0'] } else { [char] }
-}
-
-fn joined(chars: [Char]) -> Text {
-  chars.map(char => "{char}").join("").replace("\0", "").trim()
-}
-
-// The rows of the table that has this title.
-fn table_in(screen: Str, title: Str, size: Size) -> List<Text> {
-  rows = findings_of(screen).map(row => joined(row))
-  top = rows.find_where(row => row.starts_with(title)) else panic("there's no such table")
-  copy rows[top + 1..top + 1 + size]
-}
-
 test "two answers don't look the same when their names are cut short" {
   lists = """
     People: Annabelle, Robert, Caroline, Devendra
@@ -180,25 +157,13 @@ test "two answers don't look the same when their names are cut short" {
     Pets: golden retriever, golden hamster, tortoise, parrot
     Jobs: police officer, police chief, bus driver, teacher
     """
-  screen = screen_after(lists, "")
-  expect table_in(screen, "One answer", 4) != table_in(screen, "Another answer", 4)
-  expect screen.contains("Robert   *light …2 *golden…2 *police…2")
-}
-
-// The grid's headings from left to right, and its labels from top to bottom.
-fn names_in_grid(screen: Str) -> (List<Text>, List<Text>) {
-  grid = findings_of(screen)
-  rule = grid.find_where(row => row.has('┼')) else panic("there's no grid")
-  edge = grid[rule].find('┼') else panic("the rule has one")
-  headings = List.filled_by((grid[rule].size - edge) / 2, at => {
-    joined(grid[1..rule].map(row => row.get(edge + 1 + 2 * at) else ' '))
-  })
-
-  (headings, grid.filter(row => row.has('│')).map(row => joined(row[..edge])))
+  screen = read_after(lists, "")
+  expect screen.answer("One answer", 4) != screen.answer("Another answer", 4)
+  expect screen.text.contains("Robert   *light …2 *golden…2 *police…2")
 }
 
 fn digits_in(text: Str) -> Text {
-  joined(text.char_list().filter(char => unicode.is_digit(char)))
+  text.char_list().filter(char => unicode.is_digit(char)).map(char => "{char}").join("")
 }
 
 fn harbor_with_houses(houses: Str) -> Text {
@@ -206,7 +171,7 @@ fn harbor_with_houses(houses: Str) -> Text {
 }
 
 test "a house isn't headed with another's number" {
-  (headings, _) = names_in_grid(screen_after(harbor_with_houses("101, 102, 102A, 102B, 103"), ""))
+  headings = read_after(harbor_with_houses("101, 102, 102A, 102B, 103"), "").headings()
   expect [headings[0], headings[1], headings[4]] == ["101", "102", "103"]
   expect Set.of(headings[..5]).size == 5
   for heading in headings[2..4] {
@@ -223,10 +188,10 @@ test "Apartment 4 is shown with no digit but 4, wherever it's listed" {
     Apartment 3 is the third house.
     Apartment 2 is the fourth house.
     """
-  shown = screen_after("{harbor_with_houses(houses)}{clues}", "")
-  bram = table_in(shown, "The answer", 5)[1].words().list()
+  shown = read_after("{harbor_with_houses(houses)}{clues}", "")
+  bram = shown.answer("The answer", 5)[1].words().list()
   expect bram[0] == "Bram" and digits_in(bram[1]) == "4"
-  expect digits_in(names_in_grid(shown).0[1]) == "4"
+  expect digits_in(shown.headings()[1]) == "4"
 }
 
 test "no two names in a list look the same anywhere, however long they start alike" {
@@ -236,11 +201,12 @@ test "no two names in a list look the same anywhere, however long they start ali
   })
 
   text = english.headed(lists).join("\n")
-  table = table_in(screen_after(text, "", (columns, 24)), "One answer", size)
-  cells = table.map(row => row.replace("*", " ").words().map(cell => copy cell))
-  for kind in 0..4 { expect Set.of(cells.map(row => row[kind])).size == size }
+  table = read_after(text, "", (columns, 24)).answer("One answer", size)
+  cells = table.map(row => reading.names_in(row))
+  for kind in 0..4 { expect Set.of(cells.map(row => row[kind].0)).size == size }
 
-  (headings, labels) = names_in_grid(screen_after(text, tab, (columns, 24)))
+  grid = read_after(text, tab, (columns, 24))
+  (headings, labels) = (grid.headings(), grid.labels())
   expect labels.size == 3 * size and headings.size == 3 * size
   for names in (labels + headings).chunks(size) { expect Set.of(names).size == size }
 }
@@ -274,7 +240,8 @@ fn lists_shown(text: Str, size: (Int, Int)) -> List<(Size, List<Text>)> {
   count = names.row.house_count
   var found = List<(Size, List<Text>)>()
   for page in ["", tab] {
-    (headings, labels) = names_in_grid(screen_after(text, page, size))
+    grid = read_after(text, page, size)
+    (headings, labels) = (grid.headings(), grid.labels())
     for at, list in headings.last_items(3 * count).chunks(count).list() {
       found.push((at + 1, copy list))
     }
@@ -282,12 +249,9 @@ fn lists_shown(text: Str, size: (Int, Int)) -> List<(Size, List<Text>)> {
     for at, list in labels.chunks(count).list() { found.push(([0, 3, 2, 1][at], copy list)) }
   }
 
-  rows = table_in(screen_after(text, "", size), "One answer", count).map(row => {
-    row.replace("*", " ").split_text("  ").map(cell => copy cell.trim()).filter(cell => cell != "")
-  })
-
+  rows = read_after(text, "", size).answer("One answer", count).map(row => reading.names_in(row))
   for at, kind in puzzle.named_kinds {
-    found.push((at, kind.things(count).map(thing => rows[answer.housemate(thing, :person)][at])))
+    found.push((at, kind.things(count).map(thing => rows[answer.housemate(thing, :person)][at].0)))
   }
 
   found
@@ -342,12 +306,12 @@ test "a cut name takes the first of README.md's forms that tells it apart" {
     ("Flat 2 East, Flat 1 East, 3, 4, 5", "F…† F…‡ 3 4 5"),
     ("Flat 2 East, Flat 1 East, 3†, 4, 5", "F…‡ F…§ 3† 4 5"),
   )
-  expect names_in_grid(screen_after(harbor_with_houses(houses), "")).0[..5].join(" ") == expected
+  expect read_after(harbor_with_houses(houses), "").headings()[..5].join(" ") == expected
 }
 
 test "the last heading keeps its wide letters at the edge of the screen" {
   text = five.replace("teacher, vet", "A, A医")
-  expect names_in_grid(screen_after(text, "")).0[13..] == ["A", "A医"]
+  expect read_after(text, "").headings()[13..] == ["A", "A医"]
 }
 
 test "a puzzle can be drawn at any size" (columns: u8, rows: u8, is_finished: Bool) {
@@ -403,8 +367,13 @@ test "after any keys, the findings are those of the text as it stands" (steps: L
 // The lines of the four lists come before a made-up puzzle's clues.
 const list_lines = 4
 
-fn screen_of(size: HouseCount, lines: [Text], lines_up: Size) -> Screen {
-  Screen(frame_after(lines.join("\n"), up.repeat(lines_up), reading.size), size)
+fn screen_of(lines: [Text], lines_up: Size) -> Screen {
+  read_after(lines.join("\n"), up.repeat(lines_up), reading.roomy_size)
+}
+
+test "the findings start where the text's side of the screen ends" {
+  expect read_after(samples.finished, "").findings_edge() == 42
+  expect read_after(samples.finished, "", reading.roomy_size).findings_edge() == 200
 }
 
 test "the verdict, the marks and the answers on the screen are the model's" (
@@ -429,7 +398,7 @@ test "the verdict, the marks and the answers on the screen are the model's" (
   }
 
   if has_nonsense { lines.push("Ann likes jam.") }
-  shown = screen_of(size, lines, 0)
+  shown = screen_of(lines, 0)
   answers = model.answers(row, clues, limit: 2)
   expect shown.verdict().starts_with(match answers.size {
     0 => "Conflict:"
@@ -441,9 +410,10 @@ test "the verdict, the marks and the answers on the screen are the model's" (
   if has_nonsense { expect shown.mark(lines.size - 1) == ('?', false) }
   expect_marks(shown, row, clues, answers.is_empty())
 
-  only = shown.table("The answer")?.arrangement()
+  only = shown.table("The answer", size)?.arrangement()
   expect only == if answers.size == 1 and not has_nonsense { answers.first() } else { none }
-  if (shown.table("One answer"), shown.table("Another answer")) is (some(one), some(other)) {
+  if (shown.table("One answer", size), shown.table("Another answer", size))
+      is (some(one), some(other)) {
     expect one.arrangement() != other.arrangement()
     expect model.fits(clues, one.arrangement()) and model.fits(clues, other.arrangement())
     expect one.stars_differences_from(other) and other.stars_differences_from(one)
@@ -485,7 +455,7 @@ test "each square of the grid says what the model knows by the caret's line" (
   before = model.answers(row, clues[..caret])
   after = before.filter(answer => model.fits(clues[caret..caret + 1], answer))
 
-  squares = screen_of(size, english.write_out(row, clues, seed), lines_up).squares()
+  squares = screen_of(english.write_out(row, clues, seed), lines_up).squares(size)
   expect Set.of(squares.map(square => (square.pairing.subject, square.pairing.object))).size
     == size * size * (if row.order is :hidden { 10 } else { 6 })
   for square in squares {
@@ -527,13 +497,12 @@ test "lists that end like \"Dev and Eve\" make a puzzle of five" {
     """
   expect screen_after(text, "").lines()[0].trim() == "Too weak: more than one answer fits"
 
-  shown = screen_after(
+  shown = read_after(
     text,
     "{enter}Dev lives in the white house.{enter}Dev owns the owl.{enter}Dev is the vet.",
   )
-  expect shown.contains("Finished")
-  expect table_in(shown, "The answer", 5)[4].words().list()
-    == ["Eve", "yellow", "rabbit", "teacher"]
+  expect shown.text.contains("Finished")
+  expect shown.answer("The answer", 5)[4].words().list() == ["Eve", "yellow", "rabbit", "teacher"]
 }
 
 test "a list that could be split at either \"and\" is marked, and the note asks for a comma" {
@@ -699,20 +668,22 @@ test "mirror images are different answers, with just their positions starred" {
   }
 
   text.add("Ann lives next to Bob.\nBob lives next to Cara.\nAnn lives at one end.\n")
-  weak = screen_after(text, "")
-  expect weak.contains("Too weak") and weak.contains("128 of 160") and weak.count("*") == 8
-  expect table_in(weak, "One answer", 4) == [
+  weak = read_after(text, "")
+  expect weak.text.contains("Too weak")
+    and weak.text.contains("128 of 160")
+    and weak.text.count("*") == 8
+  expect weak.answer("One answer", 4) == [
     "Ann   red    cat     baker  *1st",
     "Bob   green  dog     doctor *2nd",
     "Cara  blue   fish    pilot  *3rd",
     "Dev   white  parrot  vet    *4th",
   ]
-  expect table_in(weak, "Another answer", 4).map(row => copy row.last_bytes(4))
+  expect weak.answer("Another answer", 4).map(row => copy row.last_bytes(4))
     == ["*4th", "*3rd", "*2nd", "*1st"]
 
-  finished = screen_after(text, "The white house is left of the green house.")
-  expect finished.contains("Finished")
-  expect table_in(finished, "The answer", 4).map(row => copy row.last_bytes(4))
+  finished = read_after(text, "The white house is left of the green house.")
+  expect finished.text.contains("Finished")
+  expect finished.answer("The answer", 4).map(row => copy row.last_bytes(4))
     == [" 4th", " 3rd", " 2nd", " 1st"]
 }
 
@@ -733,11 +704,11 @@ test "at 80 by 24, Tab brings every square of a hidden puzzle into view" (
   row = each(model.hidden_four, model.hidden_five)
   clues = model.clues_from(row, ideas.first_items(12), seed, false)
   text = english.write_out(row, clues, seed).join("\n")
-  grid = Screen(frame_after(text, tab), row.house_count).squares()
-  positions = Screen(frame_after(text, "{tab}{tab}"), row.house_count).position_squares()
+  grid = read_after(text, tab).squares(row.house_count)
+  positions = read_after(text, tab.repeat(2)).position_squares(row.house_count)
 
   // These are compared with the model above.
-  all = screen_of(row.house_count, text.lines().map(line => copy line), 0).squares()
+  all = screen_of(text.lines().map(line => copy line), 0).squares(row.house_count)
   expect all.size == 10 * row.house_count * row.house_count
   expect Set.of(grid + positions) == Set.of(all)
 }
@@ -760,10 +731,9 @@ test "a sentence can say which Green it means, and needn't if there's only one" 
     ("{samples.green}The green house is next to the baker.", "Ann"),
     ("{samples.green.replace("Green", "Cara")}Green is next to the baker.", "Ann"),
   )
-  shown = screen_after(text, "")
-  expect shown.contains("Finished")
-  expect table_in(shown, "The answer", 4)
-    .any(row => row.starts_with(baker) and row.ends_with("baker"))
+  shown = read_after(text, "")
+  expect shown.text.contains("Finished")
+  expect shown.answer("The answer", 4).any(row => row.starts_with(baker) and row.ends_with("baker"))
 }
 
 test "a second choice is marked if it could be a person, or a job that shares the first's article" {
@@ -787,9 +757,9 @@ test "other choices are read, though people are named for jobs" {
   weak = screen_after("{samples.cook}{line}", "")
   expect weak.contains("13 ~ {line}") and weak.contains("Too weak")
 
-  finished = screen_after("{samples.cook}The cook is Baker or Mason.", "")
-  expect finished.contains("Finished")
-  expect table_in(finished, "The answer", 4)[0].words().list() == ["Baker", "red", "cat", "cook"]
+  finished = read_after("{samples.cook}The cook is Baker or Mason.", "")
+  expect finished.text.contains("Finished")
+  expect finished.answer("The answer", 4)[0].words().list() == ["Baker", "red", "cat", "cook"]
 }
 
 test "a sentence that can't be read keeps its own note, though it has a shared name" {
@@ -825,11 +795,11 @@ test "a second choice that's a job and a house, but nobody's name, is the house"
 }
 
 test "the positions get columns of their own once the screen is wide enough" {
-  wide = screen_after(samples.zebra(), "", (115, 40))
-  (headings, _) = names_in_grid(wide)
+  wide = read_after(samples.zebra(), "", (115, 40))
+  headings = wide.headings()
   expect headings.size == 20 and headings[..5] == ["1st", "2nd", "3rd", "4th", "5th"]
 
-  narrow = screen_after(samples.zebra(), "", (114, 40))
-  expect names_in_grid(narrow).0 == headings[5..]
-  expect wide.contains("250 of 250 squares") and narrow.contains("250 of 250 squares")
+  narrow = read_after(samples.zebra(), "", (114, 40))
+  expect narrow.headings() == headings[5..]
+  expect wide.text.contains("250 of 250 squares") and narrow.text.contains("250 of 250 squares")
 }
