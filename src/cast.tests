@@ -1,3 +1,6 @@
+import ./key_codes { enter }
+import ./sessions { read_after, screen_after }
+
 test "an \"and\" after the last comma separates two names, where a list has room for them" {
   cases: List<(Str, List<Text>)> = [
     ("Ann, Bob, Sandy AND Dev", ["Ann", "Bob", "Sandy", "Dev"]),
@@ -38,4 +41,30 @@ test "a list in ordinary English is read as the names that were meant, or else i
       expect note.contains("a comma before the last name")
     }
   }
+}
+
+test "lists that end like \"Dev and Eve\" make a puzzle of five" {
+  text = """
+    People: Ann, Bob, Cara, Dev and Eve
+    Houses: red, green, blue, white and yellow
+    Pets: cat, dog, fish, owl and rabbit
+    Jobs: baker, doctor, pilot, vet and teacher
+    Ann lives in the red house.
+    Ann owns the cat.
+    Ann is the baker.
+    Bob lives in the green house.
+    Bob owns the dog.
+    Bob is the doctor.
+    Cara lives in the blue house.
+    Cara owns the fish.
+    Cara is the pilot.
+    """
+  expect screen_after(text, "").lines()[0].trim() == "Too weak: more than one answer fits"
+
+  shown = read_after(
+    text,
+    "{enter}Dev lives in the white house.{enter}Dev owns the owl.{enter}Dev is the vet.",
+  )
+  expect shown.text.contains("Finished")
+  expect shown.answer("The answer", 5)[4].words().list() == ["Eve", "yellow", "rabbit", "teacher"]
 }

@@ -24,6 +24,14 @@ pub const clues = """
 
 pub const finished = "{lists}{clues}"
 
+// Lists of five, with a name that's too long for a standard screen.
+pub const five = """
+  People: Ann, Bob, Cara, Dev, Evangelina Montgomery
+  Houses: red, green, blue, white, yellow
+  Pets: cat, dog, fish, parrot, guinea pig
+  Jobs: baker, doctor, pilot, teacher, vet
+  """
+
 const harbor_bytes: [u8] = embed "../examples/harbor.txt"
 
 // A finished puzzle of five, whose clues are on lines 7 to 16.

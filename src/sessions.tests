@@ -2,6 +2,7 @@
 import extra/term_ui as ui
 import extra/tui { Frame }
 import ./app { App }
+import ./key_codes { up }
 import ./screen { Screen }
 import ./view
 
@@ -31,4 +32,9 @@ pub fn screen_after(text: Str, keys: Str, size: (Int, Int) = standard_size) -> T
 
 pub fn read_after(text: Str, keys: Str, size: (Int, Int) = standard_size) -> Screen {
   Screen(frame_after(text, keys, size))
+}
+
+// Reads a screen on which nothing is wrapped or cut, with the caret this far above the last line.
+pub fn read_lines(lines: [Text], lines_up: Size) -> Screen {
+  read_after(lines.join("\n"), up.repeat(lines_up), screen.roomy_size)
 }
