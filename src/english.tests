@@ -230,18 +230,18 @@ fn English.readings(self, words: Str) -> List<Reading> {
   found
 }
 
-// Every clue that can be said in just these words. If the words meant something before there were
-// positions, or houses as subjects, that's all they mean with a listed order.
+// Every clue that can be said in just these words. With a listed order, if they can be about
+// someone without naming a position, that's all they mean.
 pub fn English.meanings(self, words: Str) -> List<Clue> {
-  var found = List<Clue>(), older = List<Clue>()
+  var found = List<Clue>(), about_someone = List<Clue>()
   for Reading { verb, clue, .. } in @readings(words) {
     found.push_unique(clue)
     if verb.subject is :someone and clue.things().all(thing => thing < 20) {
-      older.push_unique(clue)
+      about_someone.push_unique(clue)
     }
   }
 
-  if older.is_empty() or @order is :hidden { found } else { older }
+  if about_someone.is_empty() or @order is :hidden { found } else { about_someone }
 }
 
 // Whether a reader, who doesn't keep to the patterns, could take the words another way. To her,

@@ -174,6 +174,21 @@ pub fn Grammar.starts_with_name(self, sentence: Str) -> Bool {
   @names.any(name => words.starts_with(name))
 }
 
+// A sentence that's been cut at a verb, whether or not the words on each side name anything.
+data Parts { subject: Str, verb: read Verb, rest: Str }
+
+// What the words after a verb name. A single object is its own alternative.
+data Objects {
+  first: Thing,
+  alternative: Thing,
+  // The words on each side of an "or" or a "nor".
+  choices: (Str, Str)? = none,
+  is_neither: Bool = false,
+}
+
+// One way in which the patterns make a sentence.
+data Reading { parts: Parts, objects: Objects, clue: Clue }
+
 pub fn Grammar.parse(self, sentence: Str) -> Clue {
   // No clue is about the unused place in a row of four.
   claim if succeeds {
@@ -181,103 +196,135 @@ pub fn Grammar.parse(self, sentence: Str) -> Clue {
   }
 
   words = key(sentence)
-  var readings = List<Clue>(), plain = List<Clue>(), problem = SentenceProblem.no_verb
-  for verb in verbs {
-    for (before, after) in splits(words, verb.words) {
-      if problem is :no_verb { problem = :unknown_subject }
-      if problem is :unknown_subject and verb.subject is :house and verb.role is not :house {
-        problem = :unknown_house
-      }
-
-      for subject in @named(before, verb.subject) {
-        problem = :unknown_object
-        for clue in @readings(subject, verb, after) {
-          if @fits_row(clue) and @could_be_about_someone(before, verb) {
-            fail SentenceProblem.ambiguous
-          }
-
-          readings.push_unique(clue)
-          if verb.subject is :someone
-              and not clue.things().any(thing => puzzle.kind_of(thing) is :position) {
-            plain.push_unique(clue)
-          }
-        }
-      }
-    }
+  cuts = cuts_at_verbs(words)
+  readings = cuts.flat_map(parts => @readings(parts))
+  if readings.is_empty() { fail @furthest_problem(cuts) }
+  if readings.any(reading => @has_misleading_subject(reading) or @has_misleading_choice(reading)) {
+    fail SentenceProblem.ambiguous
   }
 
-  // Positions, and houses as subjects, came later, and mustn't spoil a puzzle that was written
-  // without them. It may have a job called "first", or both a person and a house called Green.
-  if @row.order is :listed and not plain.is_empty() { readings = plain }
+  var clues = @meanings(readings)
+  clues.retain(clue => @fits_row(clue))
+  if clues.size > 1 { fail SentenceProblem.ambiguous }
+  clues.first() else fail SentenceProblem.no_such_position
+}
 
-  if not readings.is_empty() { problem = :no_such_position }
-  readings.retain(clue => @fits_row(clue))
-  if readings.size > 1 { fail SentenceProblem.ambiguous }
-  readings.first() else fail problem
+// Says why a sentence has no reading, by the cut that came closest to one.
+fn Grammar.furthest_problem(self, cuts: [Parts]) -> SentenceProblem {
+  if cuts.is_empty() { return :no_verb }
+  if cuts.any(parts => not @subjects(parts).is_empty()) { return :unknown_object }
+  if cuts.any(parts => parts.verb.places_a_house()) { :unknown_house } else { :unknown_subject }
+}
+
+// In the patterns only a house is next to someone, or at one end, but in English people are too. A
+// reading with a position that the row lacks is left to be refused for that.
+fn Grammar.has_misleading_subject(self, reading: Reading) -> Bool {
+  reading.parts.verb.places_a_house()
+    and @fits_row(reading.clue)
+    and not @named(reading.parts.subject, :someone).is_empty()
+}
+
+// In the patterns each job needs an article, but in English "the mason or cook" is two jobs, even
+// if there's a person called Cook.
+fn Grammar.has_misleading_choice(self, reading: Reading) -> Bool {
+  (first, second) = reading.objects.choices else return false
+  cast.has_article(first)
+    and @can_name(second, :person)
+    and with_articles(second).any(phrase => @can_name(phrase, :job))
+}
+
+fn Grammar.can_name(self, phrase: Str, kind: Kind) -> Bool {
+  @named(phrase, :someone).any(thing => puzzle.kind_of(thing) == kind)
+}
+
+// The different clues that the readings give. With a listed order, a plain reading wins over any
+// other, so a job can be called "first", and "Red is Green" can be about two people.
+fn Grammar.meanings(self, readings: [Reading]) -> List<Clue> {
+  only_plain = @row.order is :listed and readings.any(reading => reading.is_plain())
+  var clues = List<Clue>()
+  for reading in readings {
+    if reading.is_plain() or not only_plain { clues.push_unique(reading.clue) }
+  }
+
+  clues
+}
+
+// Whether it's about someone, and names no position.
+fn Reading.is_plain(self) -> Bool {
+  @parts.verb.subject is :someone
+    and not @clue.things().any(thing => puzzle.kind_of(thing) is :position)
 }
 
 fn Grammar.fits_row(self, clue: Clue) -> Bool {
   clue.things().all(thing => puzzle.index_of(thing) < @row.house_count)
 }
 
-// In the patterns only a house is next to someone, or at one end, but in English people are too.
-fn Grammar.could_be_about_someone(self, subject: Str, verb: Verb) -> Bool {
-  verb.subject is :house
-    and verb.role is :neighbor | :end
-    and not @named(subject, :someone).is_empty()
-}
-
-// Returns each clue that the words after the verb could make.
-fn Grammar.readings(self, subject: Thing, verb: Verb, rest: Str) -> List<Clue> {
-  var objects = @named(rest, verb.role).map(object => (object, object))
-  objects.append(@pairs(rest, " or ", verb.role))
-  if rest.strip_prefix("either ") is some(choices) {
-    objects.append(@pairs(choices, " or ", verb.role))
+fn cuts_at_verbs(words: Str) -> List<Parts> {
+  var cuts = List<Parts>()
+  for verb in verbs {
+    for (subject, rest) in splits(words, verb.words) { cuts.push(Parts { subject, verb, rest }) }
   }
 
-  if verb.role is :home | :end and ends.has(rest) { objects.push(@end_houses) }
+  cuts
+}
 
-  var clues = objects.map(pair => verb.clue(subject, pair))
-  if not verb.is_denied and rest.strip_prefix("neither ") is some(choices) {
-    for pair in @pairs(choices, " nor ", verb.role) {
-      clues.push(verb.clue(subject, pair).opposite())
+fn Grammar.readings(self, parts: Parts) -> List<Reading> {
+  var found = List<Reading>()
+  for subject in @subjects(parts) {
+    for objects in @objects(parts.verb, parts.rest) {
+      found.push(Reading { parts, objects, clue: parts.verb.clue(subject, objects) })
     }
   }
 
-  clues
+  found
 }
 
-fn Verb.clue(self, subject: Thing, objects: (Thing, Thing)) -> Clue {
-  Clue {
-    subject,
-    relation: @relation,
-    object: objects.0,
-    alternative: objects.1,
-    is_denied: @is_denied,
+fn Grammar.subjects(self, parts: Parts) -> List<Thing> { @named(parts.subject, parts.verb.subject) }
+
+fn Grammar.objects(self, verb: Verb, rest: Str) -> List<Objects> {
+  var found = @named(rest, verb.role).map(thing => Objects { first: thing, alternative: thing })
+  found.append(@pairs(rest, " or ", verb.role))
+  if rest.strip_prefix("either ") is some(choices) {
+    found.append(@pairs(choices, " or ", verb.role))
   }
+
+  if not verb.is_denied and rest.strip_prefix("neither ") is some(choices) {
+    for pair in @pairs(choices, " nor ", verb.role) {
+      found.push(Objects { ..pair, is_neither: true })
+    }
+  }
+
+  if verb.role is :home | :end and ends.has(rest) {
+    found.push(Objects { first: @end_houses.0, alternative: @end_houses.1 })
+  }
+
+  found
 }
 
-fn Grammar.pairs(self, words: Str, joiner: Str, role: Role) -> List<(Thing, Thing)> {
-  var pairs = List<(Thing, Thing)>()
+fn Grammar.pairs(self, words: Str, joiner: Str, role: Role) -> List<Objects> {
+  var found = List<Objects>()
   for (before, after) in splits(words, joiner) {
     for first in @named(before, role) {
-      for second in @named(after, role) {
-        if cast.has_article(before) and @is_person_and_job(after) { fail SentenceProblem.ambiguous }
-        pairs.push((first, second))
+      for alternative in @named(after, role) {
+        found.push(Objects { first, alternative, choices: (before, after) })
       }
     }
   }
 
-  pairs
+  found
 }
 
-// In the patterns each job needs an article, but in English "the mason or cook" is two jobs.
-fn Grammar.is_person_and_job(self, name: Str) -> Bool {
-  @can_name(name, :person) and with_articles(name).any(phrase => @can_name(phrase, :job))
-}
+// Whether it says where a house stands, as "is next to" and "is at" do.
+fn Verb.places_a_house(self) -> Bool { @subject is :house and @role is :neighbor | :end }
 
-fn Grammar.can_name(self, phrase: Str, kind: Kind) -> Bool {
-  @named(phrase, :someone).any(thing => puzzle.kind_of(thing) == kind)
+fn Verb.clue(self, subject: Thing, objects: Objects) -> Clue {
+  Clue {
+    subject,
+    relation: @relation,
+    object: objects.first,
+    alternative: objects.alternative,
+    is_denied: @is_denied or objects.is_neither,
+  }
 }
 
 // Returns what's before and after each place where the separator appears, even places that overlap.
