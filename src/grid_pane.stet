@@ -3,7 +3,7 @@ import unicode
 import extra/tui { Frame, Style }
 import ./cast { Cast }
 import ./insight { Insight }
-import ./puzzle { Clue, HouseCount, Kind, Order, things_of }
+import ./puzzle { Clue, HouseCount, Kind, Thing, things_of }
 import ./short_name
 
 // Names run down the top of the columns, cut to at least this many letters.
@@ -14,15 +14,23 @@ const min_label_width = 6
 
 const faint = Style { dim: true }
 
-// A band is the rows for one kind, with a rule above them.
-pub fn rows_needed(house_count: HouseCount, bands: Size) -> Int {
-  min_heading_rows + bands * (house_count + 1)
-}
+// The rows for one kind, below a rule. They have a block of squares for each of its partners.
+data Band { kind: Kind, partners: List<Kind> }
+
+// What there's room for. The labels are on the left, and the headings are above the first band.
+data Layout { band_count: Size, heading_rows: Size, label_width: Size }
 
 pub fn draw(edit frame: Frame, names: Cast, found: Insight) {
-  width = 2 * names.row.house_count * Kind.person.partners(names.row.order).size
-  order = if frame.columns - width >= min_label_width { names.row.order } else { Order.listed }
-  draw_bands(edit frame, names, found, puzzle.subject_kinds(order), kind => kind.partners(order))
+  order = names.row.order
+  var bands = puzzle.subject_kinds(order).map(kind => Band { kind, partners: kind.partners(order) })
+  if frame.columns - bands[0].width(names) < min_label_width { drop_positions(edit bands) }
+  draw_grid(edit frame, names, found, bands)
+}
+
+// The houses' band goes too, since it has no other partner.
+fn drop_positions(edit bands: List<Band>) {
+  for edit band in bands { band.partners.retain(kind => kind is not :position) }
+  bands.retain(band => not band.partners.is_empty())
 }
 
 // Draws just the positions' squares, in two halves, so that a small screen has room for them all.
@@ -30,66 +38,83 @@ pub fn draw_positions(edit frame: Frame, names: Cast, found: Insight) {
   width = frame.columns / 2
   for at, kinds in [[Kind.person, :pet], [Kind.house, :job]] {
     var half = Frame.new((max(width - 1, 0), frame.rows))
-    draw_bands(edit half, names, found, kinds, _ => [:position])
+    draw_grid(edit half, names, found, kinds.map(kind => Band { kind, partners: [:position] }))
     frame.put_frame(at * width, 0, half)
   }
 }
 
 // Draws as many bands as fit. The first is always drawn, and its partners head the columns.
-fn draw_bands(
-  edit frame: Frame,
-  names: Cast,
-  found: Insight,
-  kinds: [Kind],
-  partners: fn(Kind) -> List<Kind>,
-) {
-  headed = partners(kinds[0])
-  count = names.row.house_count
-  bands = ((frame.rows - min_heading_rows) / (count + 1)).clamp(1, kinds.size)
-  spare_rows = max(frame.rows - rows_needed(count, bands), 0)
-  columns = things_of(headed, count)
-  heading_rows = min(min_heading_rows + spare_rows, widest(names, headed))
+fn draw_grid(edit frame: Frame, names: Cast, found: Insight, bands: [Band]) {
+  layout = Layout(frame.columns, frame.rows, names, bands)
+  draw_headings(edit frame, layout, names, bands[0].columns(names))
+  for at, band in bands[..layout.band_count] {
+    top = layout.heading_rows + at * band_height(names.row.house_count)
+    draw_band(edit frame, layout, top, names, found, band)
+  }
+}
 
-  block_width = 2 * count
+// Bands get the rows first and squares get the columns first. The names get what's left.
+fn Layout.new(columns: Size, rows: Size, names: Cast, bands: [Band]) -> Layout {
+  (first, height) = (bands[0], band_height(names.row.house_count))
+  band_count = ((rows - min_heading_rows) / height).clamp(1, bands.size)
+  heading_room = max(rows - band_count * height, min_heading_rows)
+  label_room = max(columns - first.width(names) - first.overhang(names), 0)
+  Layout {
+    band_count,
+    heading_rows: min(widest(names, first.partners), heading_room),
+    label_width: min(widest(names, bands.map(band => band.kind)) + 1, label_room),
+  }
+}
 
-  // A wide letter in the last heading reaches past the grid.
-  last_name = names.name(columns[columns.size - 1])
-  overhang = if unicode.graphemes(last_name).any(letter => tui.display_width(letter) > 1) {
+// Each square takes two columns: a gap or a rule, and then its sign.
+fn Layout.sign_column(self, square_number: Size) -> Int { @label_width + 2 * square_number + 1 }
+
+fn block_width(house_count: HouseCount) -> Size { 2 * house_count }
+
+fn band_height(house_count: HouseCount) -> Size { house_count + 1 }
+
+fn widest(names: Cast, kinds: [Kind]) -> Int { kinds.map(kind => names.widest(kind)).max() else 0 }
+
+fn Band.columns(self, names: Cast) -> List<Thing> { things_of(@partners, names.row.house_count) }
+
+fn Band.width(self, names: Cast) -> Int { @partners.size * block_width(names.row.house_count) }
+
+// A wide letter in the last heading reaches one column past the grid.
+fn Band.overhang(self, names: Cast) -> Int {
+  last = @partners[@partners.size - 1].thing(names.row.house_count - 1)
+  if unicode.graphemes(names.name(last)).any(letter => tui.display_width(letter) > 1) {
     1
   } else {
     0
   }
+}
 
-  room = max(frame.columns - headed.size * block_width - overhang, 0)
-  label_width = min(widest(names, kinds) + 1, room)
-  for at, thing in columns {
-    heading = short_name.of(names, thing, heading_rows, :down)
-    draw_heading(edit frame, label_width + 1 + 2 * at, heading_rows, heading)
-  }
-
-  for band, kind in kinds[..bands] {
-    top = heading_rows + band * (count + 1)
-    blocks = "┼{"─".repeat(block_width - 1)}".repeat(partners(kind).size)
-    frame.put(0, top, "{"─".repeat(label_width)}{blocks}", faint)
-    for at, subject in kind.things(count) {
-      row = top + 1 + at
-      frame.put(0, row, short_name.of(names, subject, label_width, :across), Style {})
-      for position, object in things_of(partners(kind), count) {
-        column = label_width + 2 * position
-        if position % count == 0 { frame.put(column, row, "│", faint) }
-        (sign, style) = square(found, Clue(subject, :same_house, object))
-        frame.put(column + 1, row, sign, style)
-      }
+// Each name runs down, and ends just above the first band.
+fn draw_headings(edit frame: Frame, layout: Layout, names: Cast, things: [Thing]) {
+  for at, thing in things {
+    heading = short_name.of(names, thing, layout.heading_rows, :down)
+    letters = unicode.graphemes(heading).list()
+    top = layout.heading_rows - letters.size
+    for down, letter in letters {
+      frame.put(layout.sign_column(at), top + down, letter, Style {})
     }
   }
 }
 
-fn widest(names: Cast, kinds: [Kind]) -> Int { kinds.map(kind => names.widest(kind)).max() else 0 }
+fn draw_band(edit frame: Frame, layout: Layout, top: Int, names: Cast, found: Insight, band: Band) {
+  count = names.row.house_count
+  blocks = "┼{"─".repeat(block_width(count) - 1)}".repeat(band.partners.size)
+  frame.put(0, top, "{"─".repeat(layout.label_width)}{blocks}", faint)
 
-fn draw_heading(edit frame: Frame, column: Int, rows: Int, name: Str) {
-  letters = unicode.graphemes(name).list()
-  for at, letter in letters {
-    frame.put(column, rows - letters.size + at, letter, Style {})
+  objects = band.columns(names)
+  for down, subject in band.kind.things(count) {
+    row = top + 1 + down
+    frame.put(0, row, short_name.of(names, subject, layout.label_width, :across), Style {})
+    for at, object in objects {
+      if at % count == 0 { frame.put(layout.sign_column(at) - 1, row, "│", faint) }
+      (sign, style) = square(found, Clue(subject, :same_house, object))
+      frame.put(layout.sign_column(at), row, sign, style)
+    }
   }
 }
 
