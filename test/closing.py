@@ -10,7 +10,7 @@ from multiprocessing import get_context
 from pathlib import Path
 
 sys.dont_write_bytecode = True
-from editor import EXPORT, SLOW, Editor
+from editor import EXPORT, HELP, LEFT, SLOW, Editor
 
 *OTHERS, LAST_CLUE = SLOW.splitlines(keepends=True)
 
@@ -44,7 +44,7 @@ def typing_during_export(editor):
     time.sleep(0.5)
 
     # Ctrl-E doesn't move the caret, and the help keeps keys from the text.
-    editor.press(f"# on\x1b[D{EXPORT}w\x1bOPxyz\x1bOP")
+    editor.press(f"# on{LEFT}{EXPORT}w{HELP}xyz{HELP}")
     return SLOW + "# own"
 
 

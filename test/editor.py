@@ -1,4 +1,4 @@
-"""Runs the built program, $PROGRAM, on a terminal of its own, for the scripts that time their keys."""
+"""Runs the built program, $PROGRAM, on a terminal of its own, for the Python scripts here and in slow/."""
 import codecs
 import fcntl
 import os
@@ -11,7 +11,9 @@ import termios
 import time
 from pathlib import Path
 
-EXPORT, SAVE = "\x05", "\x13"
+EXPORT, SAVE, QUIT = "\x05", "\x13", "\x11"
+ENTER, UP, LEFT, HELP = "\r", "\x1b[A", "\x1b[D", "\x1bOP"
+LEAVE_FULL_SCREEN = "\x1b[?1049l"
 OTHER_TEXT = "the export file has other"
 CHANGED = "something else changed the file"
 
@@ -21,9 +23,10 @@ HARBOR = (Path(__file__).parent.parent / "examples/harbor.txt").read_text()
 
 
 class Editor:
-    """Opens the text as NAME.txt, at 80 by 24. Use it in a `with`."""
+    """Opens the text as NAME.txt, at 80 by 24. Use it in a `with`. A wait fails after `patience` seconds."""
 
-    def __init__(self, name, text):
+    def __init__(self, name, text, patience=200):
+        self.patience = patience
         self.file, self.export = Path(f"{name}.txt"), Path(f"{name}.export.txt")
         self.file.write_text(text)
         self.keyboard, self.terminal = pty.openpty()
@@ -64,9 +67,17 @@ class Editor:
         return "\n".join("".join(line) for line in cells)
 
     def wait_for(self, text):
-        deadline = time.time() + 200
-        while text not in self.screen():
-            assert time.time() < deadline, f"it didn't show {text!r}, but\n{self.screen()}"
+        self._wait_until(lambda screen: text in screen, f"show {text!r}")
+
+    def quit(self):
+        self.press(QUIT)
+        self._wait_until(lambda _: LEAVE_FULL_SCREEN in self.output, "put the terminal back")
+        assert self.program.wait(10) == 0
+
+    def _wait_until(self, is_done, what):
+        deadline = time.time() + self.patience
+        while not is_done(self.screen()):
+            assert time.time() < deadline, f"{self.file} didn't {what}:\n{self.screen()}"
             time.sleep(0.01)
 
     def add_line_elsewhere(self):

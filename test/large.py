@@ -1,14 +1,12 @@
 #!/usr/bin/env python3
 """Runs the built program, $PROGRAM, on puzzles of five that are far longer or slower than any real one."""
-import fcntl
 import os
-import pty
 import random
-import select
-import struct
-import subprocess
-import termios
+import sys
 import time
+
+sys.dont_write_bytecode = True
+from editor import ENTER, EXPORT, OTHER_TEXT, UP, Editor
 
 CLUE_COUNT = 1000
 
@@ -56,32 +54,22 @@ def either_clue():
 
 def play(name, clues, steps):
     """Opens a puzzle, and for each step types its keys and waits for its text."""
-    with open(f"{name}.txt", "w") as file:
-        file.write("\n".join(LISTS + clues))
-    keyboard, terminal = pty.openpty()
-    fcntl.ioctl(terminal, termios.TIOCSWINSZ, struct.pack("4H", 24, 80, 0, 0))
-    program = subprocess.Popen([os.environ["PROGRAM"], f"{name}.txt"], stdin=terminal, stdout=terminal)
-    try:
-        for keys, expected in steps + [("\x11", "\x1b[?1049l")]:
-            started, output = time.time(), b""
-
-            # Ctrl-L draws the whole screen, and not just what changed.
-            os.write(keyboard, (keys + "\x0c").encode() if keys else b"")
-            while expected.encode() not in output:
-                assert select.select([keyboard], [], [], 60)[0], (name, expected, output)
-                output += os.read(keyboard, 65536)
+    started = time.time()
+    with Editor(name, "\n".join(LISTS + clues), patience=60) as editor:
+        for keys, expected in steps:
+            editor.press(keys)
+            editor.wait_for(expected)
             print(f"{name}: {expected!r} after {time.time() - started:.2f} s")
-        assert program.wait(10) == 0
-    finally:
-        program.kill()
+            started = time.time()
+        editor.quit()
 
 
 random.seed(1)
 clues = [true_clue() for _ in range(CLUE_COUNT)]
 play("finished", clues, [
     ("", "Finished"),
-    ("\x05", "Exported"),
-    ("\rAda owns the cat", "Conflict"),
+    (EXPORT, "Exported"),
+    (f"{ENTER}Ada owns the cat", "Conflict"),
 ])
 with open("finished.export.txt") as file:
     export = file.read()
@@ -90,7 +78,7 @@ assert [line.split() for line in export.splitlines()[-5:]] == ANSWER
 # These clues are dimmed because of each other. The few that were exported make a finished puzzle.
 kept = [line.split(". ", 1)[1] for line in export.split("\n\n")[3].splitlines()[1:]]
 assert len(kept) < 50 and set(kept) <= set(clues)
-play("kept", kept, [("", "Finished"), ("\x05", "Exported")])
+play("kept", kept, [("", "Finished"), (EXPORT, "Exported")])
 with open("kept.export.txt") as file:
     assert file.read() == export
 
@@ -99,14 +87,14 @@ weak = ["Ada lives left of Bram.", "The cat owner lives left of the dog owner.",
 circle = ["The baker lives next to the vet.", "The vet lives next to the pilot."]
 play("weak", weak * (CLUE_COUNT // len(weak)) + circle, [
     ("", "Too weak"),
-    ("\x1b[A", f"Known by line {len(LISTS) + CLUE_COUNT}"),
-    ("\rThe pilot lives next to the baker", "Conflict"),
+    (UP, f"Known by line {len(LISTS) + CLUE_COUNT}"),
+    (f"{ENTER}The pilot lives next to the baker", "Conflict"),
 ])
 
 # With a hidden order, the houses need clues of their own.
 hidden = ["Order: hidden"] + clues[:250] + ["The red house is the first house."]
 hidden += [f"{person} lives in the {house} house." for person, house in zip(PEOPLE, HOUSES)]
-play("hidden", hidden, [("", "250 of 250"), ("\x05", "Exported"), ("\rAda owns the cat", "Conflict")])
+play("hidden", hidden, [("", "250 of 250"), (EXPORT, "Exported"), (f"{ENTER}Ada owns the cat", "Conflict")])
 with open("hidden.export.txt") as file:
     rows = [line.split() for line in file.read().splitlines()[-5:]]
 assert rows == [[str(at + 1)] + row for at, row in enumerate(ANSWER)]
@@ -114,9 +102,9 @@ assert rows == [[str(at + 1)] + row for at, row in enumerate(ANSWER)]
 # The slowest hidden puzzles are those whose clues all have an "or", and none says where anyone is.
 choices = [either_clue() for _ in range(25)]
 play("choices", ["Order: hidden"] + choices[:1], [("", "Too weak")] + [
-    (f"\r{clue}", f"Known by line {len(LISTS) + 3 + at}") for at, clue in enumerate(choices[1:])
+    (f"{ENTER}{clue}", f"Known by line {len(LISTS) + 3 + at}") for at, clue in enumerate(choices[1:])
 ])
 
-# An export's name may be a pipe, which nobody will ever write to.
+# An export's name may be a pipe, which nobody will ever write to. timing.py agrees to replace one.
 os.mkfifo("piped.export.txt")
-play("piped", clues[:100], [("", "Finished"), ("\x05\x05\rAda owns the cat", "Conflict")])
+play("piped", clues[:100], [("", "Finished"), (EXPORT, OTHER_TEXT), (f"{ENTER}Ada owns the cat", "Conflict")])

@@ -1,5 +1,5 @@
 #!/usr/bin/env python3
-"""Checks what a simulation can't: keys and signals that come while the program is held up."""
+"""Answers warnings where a simulation can't: behind a stalled terminal, and about a real pipe."""
 import os
 import sys
 import termios
